@@ -1,0 +1,26 @@
+# Notes
+
+## Open questions
+- **Should a late booking be accepted if it makes earlier visitors move?** SPEC.md asks for the
+  fewest moves for the bookings that are accepted, and doesn't weigh a move against a refusal. Today
+  a booking is accepted whenever there's room, however many moves that takes.
+- **May a visitor stay on when a holder returns and leaves again on the same day?** Today two
+  absences from one berth that overlap or touch are refused as a mistake in the file, since joining
+  them could leave a visitor in the berth when its holder comes back.
+
+## Rules that must always hold
+1. A boat is never put in a berth that's too short, too narrow or too shallow for it.
+2. No berth takes two boats on one night.
+3. A holder's berth is lent only while they've said that they're away, and it's empty for the night
+   of their return.
+4. Every booking is answered: it has exactly one berth on each night of its stay, or it has none at
+   all and a true reason.
+5. Nobody is turned away for a later booking, or when moving other visitors would have made room.
+6. No plan for the accepted bookings has fewer moves, or else the plan warns that there may be one.
+
+## Other rules
+- Names of berths, and references of bookings, are compared without regard to case or to spaces at
+  either end.
+- Each booking is a stay of its own. If one boat has two bookings back to back, it may get two
+  berths, and that isn't counted as a move. To extend a stay, change its departure date.
+- The first mistake in a file stops the run, and no plan is printed.
