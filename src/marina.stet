@@ -1,0 +1,63 @@
+// Berths and bookings, and the two rules about where a visitor may lie: the boat has to fit, and
+// the berth has to be open to visitors.
+import time
+
+// A night goes by the date of its evening.
+pub type Night = time.DayNumber
+
+// The nights from `start` up to `end`, which is the day of leaving and isn't one of them.
+pub data Nights { start: Night, end: Night } where start < end
+
+pub fn Nights.has(self, night: Int) -> Bool { @start <= night < @end }
+
+pub fn Nights.count(self) -> Int { @end - @start }
+
+pub fn Nights.overlaps(self, other: Nights) -> Bool { @start < other.end and other.start < @end }
+
+pub fn Nights.includes(self, other: Nights) -> Bool { @start <= other.start and other.end <= @end }
+
+// Whether there's at least one night between the two.
+pub fn Nights.is_apart_from(self, other: Nights) -> Bool {
+  @end < other.start or other.end < @start
+}
+
+// In any unit, as long as berths and boats use the same one.
+pub type Measure = Decimal(3) where it > 0, "has to be more than 0"
+
+pub data Dimensions { length: Measure, beam: Measure, draft: Measure }
+
+pub fn Dimensions.fits_in(self, limits: Dimensions) -> Bool {
+  @length <= limits.length and @beam <= limits.beam and @draft <= limits.draft
+}
+
+// An absence starts on the day that the holder leaves, and ends on the day that they return.
+pub type Holder { pub readonly name: Text, pub readonly absences: List<Nights> }
+  // No absence covers the return from another.
+  claim every one in @absences {
+    every other in @absences { not other.has(one.end) }
+  }
+
+pub fn Holder.new(take name: Text) -> Holder { Holder { name, absences: [] } }
+
+// Returns false, and changes nothing, if the absence overlaps or touches another.
+pub fn Holder.declare(edit self, absence: Nights) -> Bool {
+  claim result == (old @absences).all(other => other.is_apart_from(absence))
+  claim @absences == if result { old @absences + [absence] } else { old @absences }
+
+  if not @absences.all(other => other.is_apart_from(absence)) { return false }
+  @absences.push(absence)
+  true
+}
+
+// A berth with no holder is kept for visitors.
+pub data Berth { name: Text, limits: Dimensions, holder: Holder? = none }
+
+pub fn Berth.is_open(self, nights: Nights) -> Bool {
+  holder = @holder else return true
+  holder.absences.any(absence => absence.includes(nights))
+}
+
+pub data Booking { reference: Text, boat: Text, nights: Nights, dimensions: Dimensions }
+
+// The bookings are in order of priority. Other modules refer to berths and bookings by position.
+pub data Marina { berths: List<Berth>, bookings: List<Booking> }
