@@ -1,0 +1,120 @@
+// Reads the harbormaster's three CSV files.
+import csv
+import time
+import unicode
+import ./marina { Berth, Booking, Dimensions, Holder, Measure, Nights }
+
+pub data Mistake { message: Text }
+
+type Name = Text where not unicode.trim(it).is_empty(), "can't be blank"
+
+data BerthRow { berth: Name, length: Measure, beam: Measure, draft: Measure, holder: Text? }
+BerthRow is csv.Csv
+
+data AbsenceRow { berth: Name, leaves: time.Date, returns: time.Date }
+  where leaves < returns, "the return has to be after the day of leaving"
+
+AbsenceRow is csv.Csv
+
+data BookingRow {
+  booking: Name,
+  boat: Name,
+  arrives: time.Date,
+  departs: time.Date,
+  length: Measure,
+  beam: Measure,
+  draft: Measure,
+} where arrives < departs, "the departure has to be after the day of arrival"
+
+BookingRow is csv.Csv
+
+// This is worded as the CSV library words its own failures.
+fn mistake_on(line: Int, message: Str) -> Mistake {
+  Mistake { message: "{message}, on line {line}" }
+}
+
+// Returns each row with its line number. Every column has to be there, even `holder`: if a
+// misspelled heading passed for a missing one, the holders' berths would be lent all year.
+fn read_rows<Row: csv.Csv + Owned>(text: Str) -> List<(Int, Row)> {
+  var rows = List<(Int, Row)>()
+  {
+    var reader = csv.named_reader(text, ',')
+    reader.rename_columns(name => name.trim().lower_ascii())
+    for column in csv.column_names<Row>() {
+      if not reader.names.has(column) { fail mistake_on(1, "there's no column called {column}") }
+    }
+
+    while reader.next() {
+      // Spreadsheets write an empty row as a line of commas.
+      if reader.row.all(cell => cell.is_blank()) { continue }
+      rows.push((reader.line, reader.decode<Row>(csv.RecordOptions { trim_cells: true })))
+    }
+  } catch e {
+    fail match e {
+      csv.ParseError(reason) => Mistake { message: "{reason}" }
+      csv.RecordError(reason) => Mistake { message: "{reason}" }
+      Mistake(mistake) => mistake
+    }
+  }
+
+  rows
+}
+
+fn nights_between(first_day: time.Date, last_day: time.Date) -> Nights {
+  Nights { start: first_day.day_number(), end: last_day.day_number() }
+}
+
+pub fn read_berths(text: Str) -> List<Berth> {
+  var berths = List<Berth>(), names = Set<Text>()
+  for (line, row) in read_rows<BerthRow>(text) {
+    if not names.add(unicode.name_key(row.berth)) {
+      fail mistake_on(line, "berth {row.berth} is listed twice")
+    }
+
+    berths.push(Berth {
+      name: row.berth,
+      limits: Dimensions { length: row.length, beam: row.beam, draft: row.draft },
+      holder: row.holder.map(name => Holder(name)),
+    })
+  }
+
+  berths
+}
+
+// Adds each absence to the holder of its berth.
+pub fn read_absences(text: Str, edit berths: [Berth]) {
+  var positions = Map<Text, Size>()
+  for position, berth in berths { positions[unicode.name_key(berth.name)] = position }
+
+  for (line, row) in read_rows<AbsenceRow>(text) {
+    position = positions.get(unicode.name_key(row.berth))
+      else fail mistake_on(line, "there's no berth called {row.berth}")
+    edit holder =
+      berths[position].holder else fail mistake_on(line, "berth {row.berth} has no holder")
+    if not holder.declare(nights_between(row.leaves, row.returns)) {
+      fail mistake_on(
+        line,
+        "two absences from berth {row.berth} overlap or touch "
+          + "(join them, or keep a night between them)",
+      )
+    }
+  }
+}
+
+pub fn read_bookings(text: Str) -> List<Booking> {
+  var bookings = List<Booking>(), references = Set<Text>()
+  for (line, row) in read_rows<BookingRow>(text) {
+    if not references.add(unicode.name_key(row.booking)) {
+      fail mistake_on(line, "booking {row.booking} is listed twice")
+    }
+
+    bookings.push(Booking {
+      reference: row.booking,
+      boat: row.boat,
+      nights: nights_between(row.arrives, row.departs),
+      dimensions: Dimensions { length: row.length, beam: row.beam, draft: row.draft },
+    })
+  }
+
+  bookings
+}

@@ -1,0 +1,87 @@
+const berths_header = "berth,length,beam,draft,holder\n"
+const absences_header = "berth,leaves,returns\n"
+const bookings_header = "booking,boat,arrives,departs,length,beam,draft\n"
+const two_berths = berths_header + "V1,10,3.5,2,\nP1,12,4,2.25,Ada\n"
+
+fn berths_mistake(text: Str) -> Text {
+  _ = read_berths(text) catch e { return e.message }
+  "none"
+}
+
+fn absences_mistake(rows: Str) -> Text {
+  var berths = read_berths(two_berths)
+  read_absences(absences_header + rows, edit berths) catch e { return e.message }
+  "none"
+}
+
+fn bookings_mistake(rows: Str) -> Text {
+  _ = read_bookings(bookings_header + rows) catch e { return e.message }
+  "none"
+}
+
+test "reads berths, and gives each absence to its holder" {
+  var berths = read_berths(two_berths)
+  read_absences(absences_header + "p1,1970-01-03,1970-01-06\n", edit berths)
+
+  expect berths[0] == Berth { name: "V1", limits: Dimensions { length: 10, beam: 3.5, draft: 2 } }
+  expect berths[1].limits == Dimensions { length: 12, beam: 4, draft: 2.25 }
+  expect berths[1].holder?.absences == [Nights { start: 2, end: 5 }]
+}
+
+test "reads a spreadsheet's file, with its own order of columns and some to spare" {
+  text = "\u{feff}Boat, Booking ,Phone,Draft,Beam,Length,Departs,Arrives\r\n"
+    + "\"Tern, II\", 7 ,555,1.5,3,9.75,1970-01-04,1970-01-02\r\n,,,,,,,\r\n"
+  expect read_bookings(text) == [
+    Booking {
+      reference: "7",
+      boat: "Tern, II",
+      nights: Nights { start: 1, end: 3 },
+      dimensions: Dimensions { length: 9.75, beam: 3, draft: 1.5 },
+    },
+  ]
+}
+
+test "a holder of only spaces is no holder" {
+  expect read_berths(berths_header + "V1,10,3,2,  \n")[0].holder is none
+}
+
+test "mistakes in the berths" {
+  expect berths_mistake("") == "there's no column called berth, on line 1"
+  expect berths_mistake("berth,length,beam,draft,owner\nP1,9,3,2,Ada\n")
+    == "there's no column called holder, on line 1"
+  expect berths_mistake(two_berths + "v1,9,3,2,\n") == "berth v1 is listed twice, on line 4"
+  expect berths_mistake(berths_header + "V1,0,3,2,\n") == "length: has to be more than 0, on line 2"
+  expect berths_mistake(berths_header + " ,9,3,2,\n") == "berth: can't be blank, on line 2"
+  expect berths_mistake(berths_header + "V1,9,3\n")
+    == "a row has a different number of cells than the header, on line 2"
+}
+
+test "mistakes in the absences" {
+  expect absences_mistake("P2,2027-07-01,2027-07-02\n") == "there's no berth called P2, on line 2"
+  expect absences_mistake("V1,2027-07-01,2027-07-02\n") == "berth V1 has no holder, on line 2"
+  expect absences_mistake("P1,2027-07-02,2027-07-02\n")
+    == "the return has to be after the day of leaving, on line 2"
+  expect absences_mistake("P1,2027-07-01,2027-07-03\nP1,2027-07-03,2027-07-05\n")
+    == "two absences from berth P1 overlap or touch (join them, or keep a night between them), "
+      + "on line 3"
+}
+
+test "mistakes in the bookings" {
+  expect bookings_mistake("1,Tern,2027-07-02,2027-07-01,9,3,1\n")
+    == "the departure has to be after the day of arrival, on line 2"
+  expect bookings_mistake("1,Tern,2027-02-28,2027-02-30,9,3,1\n")
+    == "departs: must be a date, such as 2026-01-02, on line 2"
+  expect bookings_mistake("1,Tern,2027-07-01,2027-07-02,9,3,-1\n")
+    == "draft: has to be more than 0, on line 2"
+  expect bookings_mistake("1,Tern,2027-07-01,2027-07-02,9.0001,3,1\n")
+    == "length: must be a number with at most 3 decimal places, on line 2"
+  expect bookings_mistake("a,Tern,2027-07-01,2027-07-02,9,3,1\nA,Auk,2027-07-01,2027-07-02,9,3,1\n")
+    == "booking A is listed twice, on line 3"
+}
+
+test "a damaged file is read or refused, and never causes a panic" (position: u8, new_byte: u8?) {
+  var bytes = copy (bookings_header + "1,\"Tern\",2027-07-01,2027-07-02,9.5,3,1\n").bytes
+  index = Int(position) % bytes.size
+  if new_byte is some(byte) { bytes[index] = byte } else { bytes.truncate(index) }
+  _ = read_bookings(bytes.utf8_lossy()) catch _ { return }
+}
