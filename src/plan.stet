@@ -1,0 +1,121 @@
+// A plan that keeps the marina's rules. The search only proposes one: the only way to make a Plan
+// is `Plan.checked`, so a mistake in the search can't reach the harbormaster as an unsafe plan.
+import ./marina { Berth, Booking, Marina, Nights }
+
+// Some of a booking's nights, all in one berth.
+pub data Stay { berth: Size, nights: Nights }
+
+pub type Refusal =
+  | too_big  // It fits no berth at all.
+  // On the `closed` nights, every berth that it fits is kept for its holder. On the `full` ones,
+  // earlier bookings need all that are open.
+  | no_room(closed: List<Nights>, full: List<Nights>)
+
+// A placed booking's stays are in order of date, with a move between each and the next.
+pub type Outcome = placed(List<Stay>) | refused(Refusal)
+
+pub type Plan { pub readonly marina: Marina, pub readonly outcomes: List<Outcome> }
+  // Every booking is answered.
+  claim @outcomes.size == @marina.bookings.size
+  claim every index, outcome in @outcomes {
+    if outcome is :placed(stays) {
+      houses(stays, @marina.bookings[index])
+        and every stay in stays { is_safe(stay, @marina.bookings[index], @marina.berths) }
+    }
+  }
+  // No berth takes two boats on one night.
+  claim every later in 0..@outcomes.size {
+    every earlier in 0..later { never_share(@outcomes[earlier], @outcomes[later]) }
+  }
+
+// The boat has exactly one berth on each night of its booking, and none on any other.
+spec fn houses(stays: [Stay], booking: Booking) -> Bool {
+  every night: Int {
+    stays.count(stay => stay.nights.start <= night < stay.nights.end)
+      == if booking.nights.start <= night < booking.nights.end { 1 } else { 0 }
+  }
+}
+
+// The boat fits, and the berth's holder is away on every night and returns on none of them.
+spec fn is_safe(stay: Stay, booking: Booking, berths: [Berth]) -> Bool {
+  berth = berths.get(stay.berth) else return false
+  booking.dimensions.length <= berth.limits.length
+    and booking.dimensions.beam <= berth.limits.beam
+    and booking.dimensions.draft <= berth.limits.draft
+    and if berth.holder is some(holder) {
+      every night in stay.nights.start..stay.nights.end {
+        (any absence in holder.absences { absence.start <= night < absence.end })
+          and every absence in holder.absences { night != absence.end }
+      }
+    } else {
+      true
+    }
+}
+
+spec fn never_share(one: Outcome, other: Outcome) -> Bool {
+  :placed(stays) = one else return true
+  :placed(other_stays) = other else return true
+  every a in stays {
+    every b in other_stays {
+      if a.berth == b.berth {
+        every night in a.nights.start..a.nights.end { not (b.nights.start <= night < b.nights.end) }
+      }
+    }
+  }
+}
+
+// Whether the stays follow on from one another, from the booking's arrival to its departure.
+fn are_unbroken(stays: [Stay], booking: Booking) -> Bool {
+  claim if result { houses(stays, booking) }
+
+  var reached = booking.nights.start
+  for index, stay in stays {
+    invariant booking.nights.start <= reached
+    invariant every night: Int {
+      stays[..index].count(done => done.nights.start <= night < done.nights.end)
+        == if booking.nights.start <= night < reached { 1 } else { 0 }
+    }
+
+    if stay.nights.start != reached { return false }
+    reached = stay.nights.end
+  }
+
+  reached == booking.nights.end
+}
+
+fn is_allowed(stay: Stay, booking: Booking, berths: [Berth]) -> Bool {
+  claim if result { is_safe(stay, booking, berths) }
+
+  berth = berths.get(stay.berth) else return false
+  booking.dimensions.fits_in(berth.limits) and berth.is_open(stay.nights)
+}
+
+fn clash(one: Outcome, other: Outcome) -> Bool {
+  claim if not result { never_share(one, other) }
+
+  :placed(stays) = one else return false
+  :placed(other_stays) = other else return false
+  stays.any(a => other_stays.any(b => a.berth == b.berth and a.nights.overlaps(b.nights)))
+}
+
+// Returns none if the outcomes, one for each booking, break a rule.
+pub fn Plan.checked(take marina: Marina, take outcomes: List<Outcome>) -> Plan? {
+  claim if result is some(plan) { plan.marina == old marina and plan.outcomes == old outcomes }
+
+  if outcomes.size != marina.bookings.size { return none }
+  for index, outcome in outcomes {
+    if outcome is :placed(stays) {
+      booking = marina.bookings[index]
+      if not are_unbroken(stays, booking) { return none }
+      if not stays.all(stay => is_allowed(stay, booking, marina.berths)) { return none }
+    }
+
+    if outcomes[..index].any(earlier => clash(earlier, outcome)) { return none }
+  }
+
+  Plan { marina, outcomes }
+}
+
+pub fn Plan.move_count(self) -> Int {
+  @outcomes.sum(outcome => if outcome is :placed(stays) { stays.size - 1 } else { 0 })
+}
