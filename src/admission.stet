@@ -2,57 +2,10 @@
 // nights, so there's room for a booking exactly when each of its periods, taken alone, has a berth
 // for it and for every booking accepted before it. That's a bipartite matching.
 import bitset { BitSet }
-import ./marina { Berth, Marina, Nights }
+import ./marina { Marina, Nights }
 import ./plan { Refusal }
+import ./seating { Seating, Shift, fitting_berths, open_berths }
 import ./timeline { Timeline }
-
-// One way to berth the accepted bookings in one period. It only shows that there's room, and takes
-// no account of moves.
-type Seating { open: BitSet, occupants: List<Size?> }
-
-// A booking takes a berth, from whoever has it.
-data Shift { booking: Size, berth: Size }
-
-fn berths_where(berths: [Berth], is_wanted: fn(Berth) -> Bool) -> BitSet {
-  var found = BitSet.new()
-  for index, berth in berths {
-    if is_wanted(berth) { found.add(index) }
-  }
-
-  found
-}
-
-// Searches breadth first for a chain of boats that can each give way to the one before, and ends at
-// an empty berth. `fitting` has the berths that each booking fits.
-fn Seating.make_room(self, newcomer: Size, fitting: [BitSet]) -> List<Shift>? {
-  // Each step is a shift, and the position of the step that displaced its booking.
-  var steps = List<(Shift, Size?)>(), unseen = copy @open
-  var displaced: List<(Size, Size?)> = [(newcomer, none)]
-  var next = 0
-  while displaced.get(next) is some((booking, cause)) {
-    next += 1
-    var choices = copy unseen
-    choices.retain_all(fitting[booking])
-    unseen.remove_all(choices)
-    for berth in choices.iter() {
-      steps.push((Shift { booking, berth }, cause))
-      occupant = @occupants[berth] else return chain_to_last(steps)
-      displaced.push((occupant, steps.size - 1))
-    }
-  }
-
-  none
-}
-
-fn chain_to_last(steps: [(Shift, Size?)]) -> List<Shift> {
-  var chain = List<Shift>(), position: Size? = steps.size - 1
-  while position is some(at) {
-    chain.push(steps[at].0)
-    position = steps[at].1
-  }
-
-  chain
-}
 
 // Adds nights to a list that's in order, and joins them to the last if they follow on from it.
 fn add_nights(edit list: List<Nights>, nights: Nights) {
@@ -87,22 +40,18 @@ fn seat(
 
   if not closed.is_empty() or not full.is_empty() { return :no_room(closed, full) }
 
-  for (period, chain) in chains {
-    for shift in chain { seatings[period].occupants[shift.berth] = shift.booking }
-  }
+  for (period, chain) in chains { seatings[period].apply(chain) }
 
   none
 }
 
 // Returns why each booking is refused, or none if it's accepted.
 pub fn refusals(marina: Marina, timeline: Timeline) -> List<Refusal?> {
-  fitting = marina.bookings.map(booking => {
-    berths_where(marina.berths, berth => booking.dimensions.fits_in(berth.limits))
-  })
+  fitting = marina.bookings.map(booking => fitting_berths(marina.berths, booking))
 
-  var seatings = List.filled_by(timeline.period_count(), period => Seating {
-    open: berths_where(marina.berths, berth => berth.is_open(timeline.nights(period))),
-    occupants: List<Size?>.filled(marina.berths.size, none),
+  // These only show that there's room, and take no account of moves.
+  var seatings = List.filled_by(timeline.period_count(), period => {
+    Seating(marina.berths.size, open_berths(marina.berths, timeline.nights(period)))
   })
 
   var answers = List<Refusal?>()

@@ -1,7 +1,7 @@
 import ./examples {
   booking, dimensions, held_berth, last_night, nights, small_marina, visitor_berth,
 }
-import ./marina { Booking }
+import ./marina { Berth, Booking }
 import ./model
 
 fn answers(berths: [Berth], bookings: [Booking]) -> List<Refusal?> {
