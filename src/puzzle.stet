@@ -1,0 +1,98 @@
+// The problem of berthing some accepted bookings with few moves, with names, dates and dimensions
+// taken out. Its boats and periods are numbered from 0.
+import bitset { BitSet }
+import ./marina { Marina }
+import ./seating { Seating, Shift, fitting_berths, open_berths }
+import ./timeline { Span, Timeline }
+
+pub data Puzzle {
+  first_period: Size,  // where its period 0 is on the timeline
+  berth_count: Size,
+  open: List<BitSet>,     // for each period, the berths that visitors may use
+  bookings: List<Size>,   // for each boat, its position among the marina's bookings
+  spans: List<Span>,      // for each boat, the periods of its stay
+  fitting: List<BitSet>,  // for each boat, the berths that it fits
+}
+
+// Where a boat lies in each period of its stay.
+pub type Route = List<Size>
+
+pub fn count_moves(routes: [Route]) -> Int {
+  var moves = 0
+  for route in routes {
+    for step in 1..route.size { moves += Int(route[step] != route[step - 1]) }
+  }
+
+  moves
+}
+
+// Splits the accepted bookings at each morning that no visitor stays through. What happens on one
+// side of it can't cause a move on the other, and small puzzles are far easier to solve.
+pub fn split(marina: Marina, timeline: Timeline, accepted: [Size]) -> List<Puzzle> {
+  var puzzles = List<Puzzle>(), reached = 0
+  for index in accepted.sorted_by(position => marina.bookings[position].nights.start) {
+    span = timeline.span(marina.bookings[index].nights)
+    if span.start >= reached {
+      reached = span.start
+      puzzles.push(Puzzle {
+        first_period: span.start,
+        berth_count: marina.berths.size,
+        open: [],
+        bookings: [],
+        spans: [],
+        fitting: [],
+      })
+    }
+
+    edit puzzle = puzzles[puzzles.size - 1]
+    while reached < span.end {
+      puzzle.open.push(open_berths(marina.berths, timeline.nights(reached)))
+      reached += 1
+    }
+
+    offset = puzzle.first_period
+    puzzle.bookings.push(index)
+    puzzle.spans.push(Span { start: span.start - offset, end: span.end - offset })
+    puzzle.fitting.push(fitting_berths(marina.berths, marina.bookings[index]))
+  }
+
+  puzzles
+}
+
+pub fn Puzzle.period_count(self) -> Size { @open.size }
+
+// The boats that are staying in each period.
+pub fn Puzzle.boats_by_period(self) -> List<List<Size>> {
+  var boats = List.filled(@period_count(), List<Size>())
+  for boat, span in @spans {
+    for period in span.start..span.end { boats[period].push(boat) }
+  }
+
+  boats
+}
+
+// A first answer, with no looking ahead: a boat stays put until its berth's holder returns, or
+// another boat needs the berth.
+pub fn Puzzle.first_routes(self) -> List<Route> {
+  var routes = List.filled(@spans.size, Route())
+  for period, boats in @boats_by_period() {
+    var seating = Seating(@berth_count, @open[period]), waiting = List<Size>()
+    for boat in boats {
+      if routes[boat].last() is some(berth) and seating.open.has(berth) {
+        seating.apply([Shift { boat, berth }])
+      } else {
+        waiting.push(boat)
+      }
+    }
+
+    for boat in waiting {
+      seating.apply(seating.make_room(boat, @fitting) else panic("an accepted booking has room"))
+    }
+
+    for berth, occupant in seating.occupants {
+      if occupant is some(boat) { routes[boat].push(berth) }
+    }
+  }
+
+  routes
+}
