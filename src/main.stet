@@ -6,17 +6,22 @@ import ./input
 import ./marina { Marina }
 import ./planner
 import ./report
+import ./search
 
 // Plans visitors' berths, night by night, with as few moves as possible.
 data Options {
   berths: cli.File,  // CSV with the columns berth, length, beam, draft and holder
   // CSV with the columns booking, boat, arrives, departs, length, beam and draft
   bookings: cli.File,
-  absences: cli.File?,  // CSV with the columns berth, leaves and returns
+  absences: cli.File?,          // CSV with the columns berth, leaves and returns
+  effort: search.Seconds = 10,  // roughly the most seconds to spend looking for fewer moves
 }
 
 Options is cli.Cli {
-  berths as "BERTHS", bookings as "BOOKINGS", absences as "--absences FILE"
+  berths as "BERTHS",
+  bookings as "BOOKINGS",
+  absences as "--absences FILE",
+  effort as "--effort SECONDS"
 }
 
 data BadInput { message: Text }
@@ -42,7 +47,7 @@ fn report_error(exit_code: u8, message: Str) -> u8 {
 fn main() -> u8 {
   options = cli.read<Options>("berth-planner") catch e { return cli.report(e) }
   marina = read_marina(options) catch e { return report_error(2, e.message) }
-  answer = planner.solve(marina)
+  answer = planner.solve(marina, options.effort * search.work_per_second)
   io.with_stdout(add => report.write(answer, add)) catch e {
     return report_error(3, "the plan is incomplete: {e.text()}")
   }

@@ -29,7 +29,7 @@ fn plan_for(berths: Str, bookings: Str) -> Text {
 
 test "the example" with scenarios {
   with_tool(() => {
-    run = run_command("berths bookings --absences absences")
+    run = run_command("berths bookings --absences absences --effort 0")
     expect run.exit_code == 0
     expect run.stdout.bytes == example_plan
   })

@@ -3,6 +3,7 @@ import ./admission
 import ./marina { Marina }
 import ./plan { Outcome, Plan, Stay }
 import ./puzzle { Route, split }
+import ./search
 import ./timeline { Timeline }
 
 // No plan for the accepted bookings has fewer moves than `moves_needed`.
@@ -24,7 +25,7 @@ fn stays_along(route: Route, first_period: Size, timeline: Timeline) -> List<Sta
   stays
 }
 
-pub fn solve(take marina: Marina) -> Answer {
+pub fn solve(take marina: Marina, work: search.Work) -> Answer {
   // The plan is for the berths and bookings that were given.
   claim result.plan.marina == old marina
 
@@ -39,13 +40,15 @@ pub fn solve(take marina: Marina) -> Answer {
     }
   }
 
-  for puzzle in split(marina, timeline, accepted) {
-    for boat, route in puzzle.first_routes() {
+  puzzles = split(marina, timeline, accepted)
+  progress = search.run(puzzles, work)
+  for index, puzzle in puzzles {
+    for boat, route in progress[index].routes {
       first_period = puzzle.first_period + puzzle.spans[boat].start
       outcomes[puzzle.bookings[boat]] = :placed(stays_along(route, first_period, timeline))
     }
   }
 
   plan = Plan.checked(marina, outcomes) else panic("the search keeps the marina's rules")
-  Answer { plan, moves_needed: 0 }
+  Answer { plan, moves_needed: progress.sum(each => each.moves_needed) }
 }

@@ -1,28 +1,63 @@
+import random
 import ./examples { booking, dimensions, held_berth, nights, small_marina, visitor_berth }
+
+const a_little_work = 1_000_000
+const ample_work = 1_000_000_000_000
 
 test "a visitor moves out of a holder's berth for their return" {
   size = dimensions(10)
-  answer = solve(Marina {
+  marina = Marina {
     berths: [held_berth(size, [nights(0, 2)]), held_berth(size, [nights(2, 9)])],
     bookings: [booking(size, 0, 4)],
-  })
+  }
 
-  expect answer.plan.outcomes
+  expect solve(marina, a_little_work).plan.outcomes
     == [:placed([Stay { berth: 0, nights: nights(0, 2) }, Stay { berth: 1, nights: nights(2, 4) }])]
 }
 
 test "a stay of thousands of years is planned like any other" {
   size = dimensions(10)
-  answer = solve(Marina { berths: [visitor_berth(size)], bookings: [booking(size, 0, 2_900_000)] })
+  marina = Marina { berths: [visitor_berth(size)], bookings: [booking(size, 0, 2_900_000)] }
+  answer = solve(marina, a_little_work)
   expect answer.plan.outcomes == [:placed([Stay { berth: 0, nights: nights(0, 2_900_000) }])]
   expect answer.is_proved_best()
 }
 
 test "places just the bookings that were accepted" (seed: u32) {
   marina = small_marina(seed)
-  refusals = solve(marina).plan.outcomes.map(outcome => {
+  refusals = solve(marina, a_little_work).plan.outcomes.map(outcome => {
     if outcome is :refused(reason) { some(reason) } else { none }
   })
 
   expect refusals == admission.refusals(marina, Timeline(marina))
+}
+
+test "finds a plan with no moves that's hidden in a full marina" {
+  var rng = random.new(each(1, 2, 3)), marina = Marina { berths: [], bookings: [] }
+  for limits in [
+    dimensions(20),
+    dimensions(15),
+    dimensions(12),
+    dimensions(12, beam: 4),
+    dimensions(9),
+  ] {
+    for _ in 0..2 {
+      marina.berths.push(visitor_berth(limits))
+      var start = 0
+      while start < 30 {
+        end = min(start + rng.between(1, 6), 30)
+        marina.bookings.push(
+          booking(if rng.chance(0.5) { limits } else { dimensions(9) }, start, end)
+        )
+        start = end
+      }
+    }
+  }
+
+  rng.shuffle(edit marina.bookings)
+  expect solve(marina, 0).plan.move_count() > 0
+
+  plan = solve(marina, ample_work).plan
+  expect plan.outcomes.all(outcome => outcome is :placed(_))
+  expect plan.move_count() == 0
 }

@@ -61,6 +61,9 @@ pub fn split(marina: Marina, timeline: Timeline, accepted: [Size]) -> List<Puzzl
 
 pub fn Puzzle.period_count(self) -> Size { @open.size }
 
+// The number of periods in all the boats' stays together.
+pub fn Puzzle.size(self) -> Int { @spans.sum(span => span.end - span.start) }
+
 // The boats that are staying in each period.
 pub fn Puzzle.boats_by_period(self) -> List<List<Size>> {
   var boats = List.filled(@period_count(), List<Size>())

@@ -1,0 +1,55 @@
+// Spends the search's effort on the puzzles, in rounds that get longer, so that an easy puzzle is
+// finished at once and leaves its share to the hard ones.
+//
+// Effort is counted in units of work, each of which takes roughly a nanosecond. The clock is never
+// read, so the same files and effort give the same plan, however busy the machine is.
+import random
+import ./annealing { anneal }
+import ./puzzle { Puzzle, Route, count_moves }
+
+pub const work_per_second = 1_000_000_000
+
+// The limit, which is over 30 years, keeps the sums of work within an Int.
+pub type Seconds = Int where 0 <= it <= 1_000_000_000
+pub type Work = Int where 0 <= it <= 1_000_000_000 * work_per_second
+
+// The first round's work, for each period of each boat.
+const first_round_work = 5_000
+const round_growth = 4
+
+// The best routes that were found for a puzzle, and a number of moves that no routes can beat.
+pub data Progress { routes: List<Route>, moves_needed: Int }
+
+fn Progress.is_finished(self) -> Bool { count_moves(@routes) == @moves_needed }
+
+fn Progress.advance(edit self, puzzle: Puzzle, work: Int, edit rng: random.Rng) {
+  annealed = anneal(puzzle, @routes, @moves_needed, work, edit rng)
+  if count_moves(annealed) <= count_moves(@routes) { @routes = annealed }
+}
+
+// Returns the progress on each puzzle, once they're all finished or `work` is used up.
+pub fn run(puzzles: [Puzzle], work: Work) -> List<Progress> {
+  var progress = puzzles.map(puzzle => Progress { routes: puzzle.first_routes(), moves_needed: 0 })
+  var rng = random.new(1), work_left: Int = work, rate = first_round_work
+  loop {
+    var unfinished = List<Size>()
+    for index, each in progress {
+      if not each.is_finished() { unfinished.push(index) }
+    }
+
+    if unfinished.is_empty() { return progress }
+
+    // A round takes all that's left if the one after it would be cut short.
+    size = unfinished.sum(index => puzzles[index].size())
+    is_last = work_left / size < (1 + round_growth) * rate
+    if is_last { rate = work_left / size }
+
+    for index in unfinished {
+      progress[index].advance(puzzles[index], rate * puzzles[index].size(), edit rng)
+    }
+
+    if is_last { return progress }
+    work_left -= rate * size
+    rate *= round_growth
+  }
+}
