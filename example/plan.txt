@@ -26,4 +26,4 @@ Not placed
     It's too long for every berth: its length is 24, and the highest limit is 18.
 
 Placed 3 of 6 bookings, with 1 move.
-WARNING: the search was cut short, so there may be a plan with fewer moves than 1, though none has fewer than 0.
+No plan for the placed bookings has fewer moves.

@@ -29,7 +29,7 @@ fn plan_for(berths: Str, bookings: Str) -> Text {
 
 test "the example" with scenarios {
   with_tool(() => {
-    run = run_command("berths bookings --absences absences --effort 0")
+    run = run_command("berths bookings --absences absences")
     expect run.exit_code == 0
     expect run.stdout.bytes == example_plan
   })
@@ -110,5 +110,23 @@ test "a reader that goes away ends the tool with 141" with scenarios {
     process = start_command("berths bookings")
     process.close_output()
     expect process.wait_for_exit(1m) == 141
+  })
+}
+
+test "warns in the plan and on standard error if the search is cut short" with scenarios {
+  with_tool(() => {
+    berths = "Long,20,3,2,\nWide,10,6,2,\n"
+    bookings = "1,Tern,2027-07-01,2027-07-03,9,3,2\n2,Eel,2027-07-01,2027-07-02,20,3,2\n"
+      + "3,Cat,2027-07-02,2027-07-03,10,6,2\n"
+    expect plan_for(berths, bookings)
+      .ends_with("with 1 move.\nNo plan for the placed bookings has fewer moves.\n")
+
+    run = run_command("berths bookings --effort 0")
+    warning =
+      "the search was cut short, so a plan with fewer moves may exist. The fewest possible is "
+        + "from 0 to 1. A higher --effort searches for longer.\n"
+    expect run.exit_code == 0
+    expect run.stdout.ends_with("with 1 move.\nWARNING: {warning}")
+    expect run.stderr == "berth-planner: warning: {warning}"
   })
 }

@@ -47,3 +47,26 @@ pub fn has_room(berths: [Berth], bookings: [Booking]) -> Bool {
 
   true
 }
+
+fn moves_between(before: [Size?], after: [Size?]) -> Int {
+  var moves = 0
+  for index, berth in before {
+    if berth is not none and after[index] is not none and berth != after[index] { moves += 1 }
+  }
+
+  moves
+}
+
+// There has to be room for the bookings.
+pub fn fewest_moves(berths: [Berth], bookings: [Booking]) -> Int {
+  // Each of last night's arrangements, with the fewest moves that lead to it.
+  var reached: List<(List<Size?>, Int)> = [(List<Size?>.filled(bookings.size, none), 0)]
+  for night in 0..=last_night {
+    reached = arrangements(berths, bookings, night).map(tonight => {
+      totals = reached.map(((before, moves)) => moves + moves_between(before, tonight))
+      (tonight, totals.min() else panic("there's room"))
+    })
+  }
+
+  reached.map(((_, moves)) => moves).min() else panic("there's room")
+}

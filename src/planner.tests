@@ -1,5 +1,7 @@
 import random
 import ./examples { booking, dimensions, held_berth, nights, small_marina, visitor_berth }
+import ./marina { Booking }
+import ./model
 
 const a_little_work = 1_000_000
 const ample_work = 1_000_000_000_000
@@ -60,4 +62,35 @@ test "finds a plan with no moves that's hidden in a full marina" {
   plan = solve(marina, ample_work).plan
   expect plan.outcomes.all(outcome => outcome is :placed(_))
   expect plan.move_count() == 0
+}
+
+fn fewest_moves_by_model(plan: Plan) -> Int {
+  var placed = List<Booking>()
+  for index, outcome in plan.outcomes {
+    if outcome is :placed(_) { placed.push(plan.marina.bookings[index]) }
+  }
+
+  model.fewest_moves(plan.marina.berths, placed)
+}
+
+test "however early it's cut short, it never says that more moves are needed than are" (seed: u32) {
+  answer = solve(small_marina(seed), each(0, 10_000, a_little_work))
+  expect answer.moves_needed <= fewest_moves_by_model(answer.plan) <= answer.plan.move_count()
+}
+
+// The large boats leave the small one only the first berth on one night, and the second on another.
+test "shows that a move is needed when only other boats force it" {
+  marina = Marina {
+    berths: [visitor_berth(dimensions(20)), visitor_berth(dimensions(10, beam: 6))],
+    bookings: [
+      booking(dimensions(9), 0, 4),
+      booking(dimensions(20), 0, 1),
+      booking(dimensions(10, beam: 6), 3, 4),
+    ],
+  }
+
+  expect not solve(marina, 0).is_proved_best()
+
+  answer = solve(marina, ample_work)
+  expect answer.plan.move_count() == 1 and answer.is_proved_best()
 }

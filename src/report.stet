@@ -154,8 +154,8 @@ pub fn warning(answer: Answer) -> Text? {
   claim (result is not none) == (answer.plan.move_count() > answer.moves_needed)
 
   if answer.is_proved_best() { return none }
-  "the search was cut short, so there may be a plan with fewer moves than "
-    + "{answer.plan.move_count()}, though none has fewer than {answer.moves_needed}."
+  "the search was cut short, so a plan with fewer moves may exist. The fewest possible is "
+    + "from {answer.moves_needed} to {answer.plan.move_count()}. A higher --effort searches for longer."
 }
 
 fn summary(answer: Answer) -> Text {

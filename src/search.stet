@@ -5,7 +5,9 @@
 // read, so the same files and effort give the same plan, however busy the machine is.
 import random
 import ./annealing { anneal }
+import ./pools { Pools }
 import ./puzzle { Puzzle, Route, count_moves }
+import ./relaxation { Relaxation, work_per_pass }
 
 pub const work_per_second = 1_000_000_000
 
@@ -17,14 +19,27 @@ pub type Work = Int where 0 <= it <= 1_000_000_000 * work_per_second
 const first_round_work = 5_000
 const round_growth = 4
 
+// With fewer passes than this the prices don't settle, and the work is better spent on annealing.
+const fewest_passes = 200
+
 // The best routes that were found for a puzzle, and a number of moves that no routes can beat.
 pub data Progress { routes: List<Route>, moves_needed: Int }
 
 fn Progress.is_finished(self) -> Bool { count_moves(@routes) == @moves_needed }
 
 fn Progress.advance(edit self, puzzle: Puzzle, work: Int, edit rng: random.Rng) {
-  annealed = anneal(puzzle, @routes, @moves_needed, work, edit rng)
+  pools = Pools(puzzle)
+  pass_work = work_per_pass(puzzle, pools)
+  passes = if work / 2 / pass_work >= fewest_passes { work / 2 / pass_work } else { 0 }
+
+  annealed = anneal(puzzle, @routes, @moves_needed, work - passes * pass_work, edit rng)
   if count_moves(annealed) <= count_moves(@routes) { @routes = annealed }
+  if @is_finished() { return }
+
+  // One pass at no prices finds the moves that a boat would need even if it were alone.
+  var relaxation = Relaxation(puzzle, pools)
+  bound = relaxation.raise_bound(puzzle, pools, max(passes, 1), count_moves(@routes))
+  @moves_needed = max(@moves_needed, bound)
 }
 
 // Returns the progress on each puzzle, once they're all finished or `work` is used up.

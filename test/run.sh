@@ -3,7 +3,7 @@
 set -eu
 
 example=$(dirname "$0")/../example
-"$PROGRAM" "$example/berths.csv" "$example/bookings.csv" --absences "$example/absences.csv" --effort 0 > plan
+"$PROGRAM" "$example/berths.csv" "$example/bookings.csv" --absences "$example/absences.csv" > plan
 diff "$example/plan.txt" plan
 
 code=0
