@@ -94,3 +94,32 @@ test "shows that a move is needed when only other boats force it" {
   answer = solve(marina, ample_work)
   expect answer.plan.move_count() == 1 and answer.is_proved_best()
 }
+
+test "given time, it finds the model's fewest moves and shows that they're needed" (seed: u32) {
+  answer = solve(small_marina(seed), ample_work)
+  expect answer.plan.move_count() == fewest_moves_by_model(answer.plan)
+  expect answer.is_proved_best()
+}
+
+// Each boat fits just two of the berths. Whichever the two long stays take, one of the short ones
+// finds both of its own taken. No prices show that, since half of each boat could lie in each
+// berth.
+test "shows that a move is needed when only branching can" {
+  (a, b, c, d) =
+    (dimensions(1, 4, 3), dimensions(3, 1, 4), dimensions(4, 3, 1), dimensions(2, 2, 2))
+  marina = Marina {
+    berths: [visitor_berth(a), visitor_berth(b), visitor_berth(c), visitor_berth(d)],
+    bookings: [
+      booking(dimensions(1, 1, 3), 0, 4),  // a or b
+      booking(dimensions(2, 2, 1), 0, 4),  // c or d
+      booking(dimensions(1, 3, 1), 0, 1),  // a or c
+      booking(dimensions(1, 2, 2), 1, 2),  // a or d
+      booking(dimensions(3, 1, 1), 2, 3),  // b or c
+      booking(dimensions(2, 1, 2), 3, 4),  // b or d
+    ],
+  }
+
+  answer = solve(marina, ample_work)
+  expect answer.plan.move_count() == 1 and fewest_moves_by_model(answer.plan) == 1
+  expect answer.is_proved_best()
+}

@@ -1,7 +1,7 @@
 // Groups the berths that a puzzle can't tell apart: they fit the same boats, and are open in the
 // same periods. As long as a pool never has more boats than berths, none has to move within it, so
 // a search can choose among pools and needn't try each of their berths.
-import ./puzzle { Puzzle }
+import ./puzzle { Puzzle, Route }
 
 // A cell is one pool in one period.
 pub type Pools {
@@ -32,3 +32,31 @@ pub fn Pools.cell(self, period: Size, pool: Size) -> Size { period * @count() + 
 
 // Whether the boat fits each pool.
 pub fn Pools.fitting(self, boat: Size) -> [Bool] { @fits[boat * @count()..(boat + 1) * @count()] }
+
+// Turns routes through pools, none of them overfull, into routes through berths with the same
+// moves.
+pub fn Pools.choose_berths(self, puzzle: Puzzle, pool_routes: [Route]) -> List<Route> {
+  var routes = List.filled(pool_routes.size, Route())
+  for period, boats in puzzle.boats_by_period() {
+    var is_taken = List.filled(puzzle.berth_count, false), entering = List<(Size, Size)>()
+    for boat in boats {
+      step = period - puzzle.spans[boat].start
+      pool = pool_routes[boat][step]
+      if step > 0 and pool_routes[boat][step - 1] == pool {
+        berth = routes[boat][step - 1]
+        is_taken[berth] = true
+        routes[boat].push(berth)
+      } else {
+        entering.push((boat, pool))
+      }
+    }
+
+    for (boat, pool) in entering {
+      berth = @berths[pool].first_where(each => not is_taken[each]) else panic("the pool has room")
+      is_taken[berth] = true
+      routes[boat].push(berth)
+    }
+  }
+
+  routes
+}

@@ -26,6 +26,11 @@ pub fn count_moves(routes: [Route]) -> Int {
   moves
 }
 
+// The best routes that were found for a puzzle, and a number of moves that no routes can beat.
+pub data Progress { routes: List<Route>, moves_needed: Int }
+
+pub fn Progress.is_finished(self) -> Bool { count_moves(@routes) == @moves_needed }
+
 // Splits the accepted bookings at each morning that no visitor stays through. What happens on one
 // side of it can't cause a move on the other, and small puzzles are far easier to solve.
 pub fn split(marina: Marina, timeline: Timeline, accepted: [Size]) -> List<Puzzle> {

@@ -25,7 +25,13 @@ type Extra = i32 where 0 <= it <= move_price
 // The weight of the latest shortage in a cell's running average.
 const smoothing = 0.05
 
+// Holds a boat inside a pool for a period, or keeps it outside.
+pub data Decision { boat: Size, period: Size, pool: Size, is_inside: Bool }
+
+// Its bounds are for the plans that follow its decisions.
 pub type Relaxation {
+  // For each boat.
+  decisions: List<List<Decision>>,
   prices: List<Price>,               // for each cell
   shortage: List<F64>,               // for each cell, a running average of its boats less its room
   boats: List<Int>,                  // for each cell, how many of the routes use it
@@ -36,6 +42,7 @@ pub type Relaxation {
 
 pub fn Relaxation.new(puzzle: Puzzle, pools: Pools) -> Relaxation {
   Relaxation {
+    decisions: List.filled(puzzle.spans.size, List<Decision>()),
     prices: pools.room.map(room => if room > 0 { Price(0) } else { Price(barred) }),
     shortage: List.filled(pools.room.size, 0.0),
     boats: List.filled(pools.room.size, 0),
@@ -43,6 +50,27 @@ pub fn Relaxation.new(puzzle: Puzzle, pools: Pools) -> Relaxation {
     costs: List<Cost>.filled(pools.count(), 0),
     extras: List<Extra>.filled(pools.room.size + pools.count(), 0),
   }
+}
+
+pub fn Relaxation.decide(edit self, decision: Decision) { @decisions[decision.boat].push(decision) }
+
+pub fn Relaxation.undo(edit self, decision: Decision) {
+  @decisions[decision.boat].retain(other => other != decision)
+}
+
+pub fn Relaxation.is_settled(self, boat: Size, period: Size) -> Bool {
+  @decisions[boat].any(decision => decision.period == period and decision.is_inside)
+}
+
+pub fn Relaxation.price(self, cell: Size) -> Int { @prices[cell] }
+
+// Whether the latest routes overfill no pool, and so make a plan.
+pub fn Relaxation.has_room(self, pools: Pools) -> Bool {
+  for cell, room in pools.room {
+    if @boats[cell] > room { return false }
+  }
+
+  true
 }
 
 // The work of one `evaluate` and one `adjust`. See search.stet for the unit.
@@ -56,6 +84,12 @@ simd fn add_prices(extras: [Extra], prices: [Price], fits: [Bool], edit costs: [
   for pool in 0..costs.size {
     cost = extras[pool] + prices[pool]
     costs[pool] = if fits[pool] { cost } else { barred }
+  }
+}
+
+fn bar_pools(decision: Decision, edit costs: [Cost]) {
+  for pool in 0..costs.size {
+    if (pool == decision.pool) != decision.is_inside { costs[pool] = barred }
   }
 }
 
@@ -86,6 +120,10 @@ fn Relaxation.reroute(edit self, boat: Size, span: Span, pools: Pools) -> Int? {
       pools.fitting(boat),
       edit @costs,
     )
+    for decision in @decisions[boat] {
+      if decision.period == span.start + step { bar_pools(decision, edit @costs) }
+    }
+
     cheapest = take_cheapest(@costs, edit @extras[row + width..row + 2 * width])
     if cheapest == barred { return none }
     bill += cheapest

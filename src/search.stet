@@ -5,8 +5,9 @@
 // read, so the same files and effort give the same plan, however busy the machine is.
 import random
 import ./annealing { anneal }
+import ./branching
 import ./pools { Pools }
-import ./puzzle { Puzzle, Route, count_moves }
+import ./puzzle { Progress, Puzzle, count_moves }
 import ./relaxation { Relaxation, work_per_pass }
 
 pub const work_per_second = 1_000_000_000
@@ -22,24 +23,33 @@ const round_growth = 4
 // With fewer passes than this the prices don't settle, and the work is better spent on annealing.
 const fewest_passes = 200
 
-// The best routes that were found for a puzzle, and a number of moves that no routes can beat.
-pub data Progress { routes: List<Route>, moves_needed: Int }
+// Until the bound has had this many, it's likelier to close the gap than branching is.
+const fewest_passes_for_branching = 4_000
 
-fn Progress.is_finished(self) -> Bool { count_moves(@routes) == @moves_needed }
-
-fn Progress.advance(edit self, puzzle: Puzzle, work: Int, edit rng: random.Rng) {
+// One round on one puzzle: look for better routes, raise the bound, and then try to close the gap.
+fn advance(puzzle: Puzzle, edit progress: Progress, work: Int, edit rng: random.Rng) {
   pools = Pools(puzzle)
   pass_work = work_per_pass(puzzle, pools)
-  passes = if work / 2 / pass_work >= fewest_passes { work / 2 / pass_work } else { 0 }
+  affordable = work / pass_work
+  passes = if affordable / 3 >= fewest_passes { affordable / 3 } else { 0 }
+  branches = if passes >= fewest_passes_for_branching {
+    passes / branching.passes_per_branch
+  } else {
+    0
+  }
 
-  annealed = anneal(puzzle, @routes, @moves_needed, work - passes * pass_work, edit rng)
-  if count_moves(annealed) <= count_moves(@routes) { @routes = annealed }
-  if @is_finished() { return }
+  work_to_anneal = work - (passes + branches * branching.passes_per_branch) * pass_work
 
-  // One pass at no prices finds the moves that a boat would need even if it were alone.
+  annealed = anneal(puzzle, progress.routes, progress.moves_needed, work_to_anneal, edit rng)
+  if count_moves(annealed) <= count_moves(progress.routes) { progress.routes = annealed }
+  if progress.is_finished() { return }
+
+  // Even one pass, at no prices, finds the moves that a boat would need if it were alone.
   var relaxation = Relaxation(puzzle, pools)
-  bound = relaxation.raise_bound(puzzle, pools, max(passes, 1), count_moves(@routes))
-  @moves_needed = max(@moves_needed, bound)
+  bound = relaxation.raise_bound(puzzle, pools, max(passes, 1), count_moves(progress.routes))
+  progress.moves_needed = max(progress.moves_needed, bound)
+
+  branching.search(puzzle, pools, relaxation, branches, edit progress)
 }
 
 // Returns the progress on each puzzle, once they're all finished or `work` is used up.
@@ -60,7 +70,7 @@ pub fn run(puzzles: [Puzzle], work: Work) -> List<Progress> {
     if is_last { rate = work_left / size }
 
     for index in unfinished {
-      progress[index].advance(puzzles[index], rate * puzzles[index].size(), edit rng)
+      advance(puzzles[index], edit progress[index], rate * puzzles[index].size(), edit rng)
     }
 
     if is_last { return progress }

@@ -1,0 +1,95 @@
+// The exhaustive search, by branch and bound, for when annealing and the bound don't meet. Each
+// branch settles whether one boat is in one pool in one period, and is given up as soon as the
+// relaxation shows that nothing in it can beat the best routes so far.
+import ./pools { Pools }
+import ./puzzle { Progress, Puzzle, count_moves }
+import ./relaxation { Decision, Relaxation, falling_pace }
+
+pub const passes_per_branch = 50
+
+// Of the boats and periods that aren't settled, picks the one that the relaxation was least sure
+// of, where room is dear. `changes` counts how often each has changed pools.
+fn next_decision(
+  puzzle: Puzzle,
+  pools: Pools,
+  relaxation: Relaxation,
+  changes: [List<Int>],
+) -> Decision? {
+  var chosen: Decision? = none, highest_score = -1
+  for boat, route in relaxation.routes {
+    for step, pool in route {
+      period = puzzle.spans[boat].start + step
+      score = changes[boat][step] * relaxation.price(pools.cell(period, pool))
+      if score > highest_score and not relaxation.is_settled(boat, period) {
+        chosen = Decision { boat, period, pool, is_inside: true }
+        highest_score = score
+      }
+    }
+  }
+
+  chosen
+}
+
+// Works on the branch that the relaxation's decisions describe. Returns a decision to split it by,
+// or none if it's done with. If every boat is settled, it has just one set of routes, which has
+// been tried.
+fn explore(
+  puzzle: Puzzle,
+  pools: Pools,
+  edit relaxation: Relaxation,
+  edit progress: Progress,
+) -> Decision? {
+  var changes = relaxation.routes.map(route => List.filled(route.size, 0))
+  var previous = copy relaxation.routes, best = count_moves(progress.routes)
+  for pass in 0..passes_per_branch {
+    bound = try relaxation.evaluate(puzzle, pools)
+    if relaxation.has_room(pools) and count_moves(relaxation.routes) < best {
+      progress.routes = pools.choose_berths(puzzle, relaxation.routes)
+      best = count_moves(progress.routes)
+    }
+
+    if bound >= best { return none }
+
+    for boat, route in relaxation.routes {
+      for step, pool in route {
+        changes[boat][step] += Int(pool != previous[boat][step])
+        previous[boat][step] = pool
+      }
+    }
+
+    relaxation.adjust(pools, falling_pace(0.1, 0.005, pass, passes_per_branch))
+  }
+
+  next_decision(puzzle, pools, relaxation, changes)
+}
+
+// Explores up to `branch_count` branches, depth first, and keeps any better routes. If that's all
+// of them, the routes are the best, and the progress is finished.
+pub fn search(
+  puzzle: Puzzle,
+  pools: Pools,
+  take relaxation: Relaxation,
+  branch_count: Int,
+  edit progress: Progress,
+) {
+  var path = List<Decision>()
+  for _ in 0..branch_count {
+    if progress.is_finished() { return }
+
+    var next = explore(puzzle, pools, edit relaxation, edit progress)
+    while next is none {
+      undone = path.pop() else {
+        progress.moves_needed = count_moves(progress.routes)
+        return
+      }
+
+      relaxation.undo(undone)
+      if undone.is_inside { next = Decision { ..undone, is_inside: false } }
+    }
+
+    if next is some(decision) {
+      relaxation.decide(decision)
+      path.push(decision)
+    }
+  }
+}
