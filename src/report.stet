@@ -154,8 +154,10 @@ pub fn warning(answer: Answer) -> Text? {
   claim (result is not none) == (answer.plan.move_count() > answer.moves_needed)
 
   if answer.is_proved_best() { return none }
-  "the search was cut short, so a plan with fewer moves may exist. The fewest possible is "
-    + "from {answer.moves_needed} to {answer.plan.move_count()}. A higher --effort searches for longer."
+  "the search was cut short, so a plan with fewer moves may exist. "
+    + "The fewest possible is from {answer.moves_needed.with_commas()} "
+    + "to {answer.plan.move_count().with_commas()}. "
+    + "A higher --effort searches for longer."
 }
 
 fn summary(answer: Answer) -> Text {
@@ -168,7 +170,7 @@ fn summary(answer: Answer) -> Text {
     none => ""
   }
 
-  "Placed {placed} of {outcomes.size.with_noun("booking", "bookings")}, "
+  "Placed {placed.with_commas()} of {outcomes.size.with_noun("booking", "bookings")}, "
     + "with {moves.with_noun("move", "moves")}.\n{verdict}"
 }
 
