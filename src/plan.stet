@@ -14,6 +14,10 @@ pub type Refusal =
 // A placed booking's stays are in order of date, with a move between each and the next.
 pub type Outcome = placed(List<Stay>) | refused(Refusal)
 
+fn Outcome.stays(self) -> [Stay] {
+  if self is :placed(stays) { stays } else { [] }
+}
+
 pub type Plan { pub readonly marina: Marina, pub readonly outcomes: List<Outcome> }
   // Every booking is answered.
   claim @outcomes.size == @marina.bookings.size
@@ -90,12 +94,45 @@ fn is_allowed(stay: Stay, booking: Booking, berths: [Berth]) -> Bool {
   booking.dimensions.fits_in(berth.limits) and berth.is_open(stay.nights)
 }
 
-fn clash(one: Outcome, other: Outcome) -> Bool {
-  claim if not result { never_share(one, other) }
+// Whether no two bookings have a berth on the same night.
+fn are_apart(outcomes: [Outcome], berth_count: Size) -> Bool {
+  require outcomes.all(outcome => outcome.stays().all(stay => stay.berth < berth_count))
+  claim if result {
+    every later in 0..outcomes.size {
+      every earlier in 0..later { never_share(outcomes[earlier], outcomes[later]) }
+    }
+  }
 
-  :placed(stays) = one else return false
-  :placed(other_stays) = other else return false
-  stays.any(a => other_stays.any(b => a.berth == b.berth and a.nights.overlaps(b.nights)))
+  var taken = List.filled(berth_count, List<Nights>())
+  for index, outcome in outcomes {
+    invariant taken.size == berth_count
+    invariant every earlier in 0..index {
+      every stay in outcomes[earlier].stays() { taken[stay.berth].has(stay.nights) }
+    }
+
+    invariant every later in 0..index {
+      every earlier in 0..later { never_share(outcomes[earlier], outcomes[later]) }
+    }
+
+    stays = outcome.stays()
+    if stays.any(stay => taken[stay.berth].any(nights => nights.overlaps(stay.nights))) {
+      return false
+    }
+
+    reserve(stays, edit taken)
+  }
+
+  true
+}
+
+fn reserve(stays: [Stay], edit taken: [List<Nights>]) {
+  require stays.all(stay => stay.berth < taken.size)
+  claim every stay in stays { taken[stay.berth].has(stay.nights) }
+  claim every berth in 0..taken.size {
+    every nights in (old taken)[berth] { taken[berth].has(nights) }
+  }
+
+  for stay in stays { taken[stay.berth].push(stay.nights) }
 }
 
 // Returns none if the outcomes, one for each booking, break a rule.
@@ -109,9 +146,9 @@ pub fn Plan.checked(take marina: Marina, take outcomes: List<Outcome>) -> Plan? 
       if not are_unbroken(stays, booking) { return none }
       if not stays.all(stay => is_allowed(stay, booking, marina.berths)) { return none }
     }
-
-    if outcomes[..index].any(earlier => clash(earlier, outcome)) { return none }
   }
+
+  if not are_apart(outcomes, marina.berths.size) { return none }
 
   Plan { marina, outcomes }
 }
