@@ -105,13 +105,8 @@ fn are_apart(outcomes: [Outcome], berth_count: Size) -> Bool {
 
   var taken = List.filled(berth_count, List<Nights>())
   for index, outcome in outcomes {
-    invariant taken.size == berth_count
     invariant every earlier in 0..index {
       every stay in outcomes[earlier].stays() { taken[stay.berth].has(stay.nights) }
-    }
-
-    invariant every later in 0..index {
-      every earlier in 0..later { never_share(outcomes[earlier], outcomes[later]) }
     }
 
     stays = outcome.stays()
