@@ -1,5 +1,7 @@
 // A plan that keeps the marina's rules. The search only proposes one: the only way to make a Plan
 // is `Plan.checked`, so a mistake in the search can't reach the harbormaster as an unsafe plan.
+part proofs/plan
+
 import ./marina { Berth, Booking, Marina, Nights }
 
 // Some of a booking's nights, all in one berth.
@@ -24,6 +26,7 @@ pub type Plan { pub readonly marina: Marina, pub readonly outcomes: List<Outcome
   claim every index, outcome in @outcomes {
     if outcome is :placed(stays) {
       houses(stays, @marina.bookings[index])
+        and is_itinerary(stays, @marina.bookings[index].nights)
         and every stay in stays { is_safe(stay, @marina.bookings[index], @marina.berths) }
     }
   }
@@ -38,6 +41,16 @@ spec fn houses(stays: [Stay], booking: Booking) -> Bool {
     stays.count(stay => stay.nights.start <= night < stay.nights.end)
       == if booking.nights.start <= night < booking.nights.end { 1 } else { 0 }
   }
+}
+
+// The stays run from the arrival to the departure, each in another berth than the one before.
+spec fn is_itinerary(stays: [Stay], nights: Nights) -> Bool {
+  stays.size > 0
+    and stays[0].nights.start == nights.start
+    and stays[stays.size - 1].nights.end == nights.end
+    and every i in 1..stays.size {
+      stays[i].nights.start == stays[i - 1].nights.end and stays[i].berth != stays[i - 1].berth
+    }
 }
 
 // The boat fits, and the berth's holder is away on every night and returns on none of them.
@@ -68,19 +81,24 @@ spec fn never_share(one: Outcome, other: Outcome) -> Bool {
   }
 }
 
-// Whether the stays follow on from one another, from the booking's arrival to its departure.
+// Whether the stays follow on from one another, from the booking's arrival to its departure, with a
+// real move between each and the next.
 fn are_unbroken(stays: [Stay], booking: Booking) -> Bool {
+  claim result == is_itinerary(stays, booking.nights)
   claim if result { houses(stays, booking) }
 
   var reached = booking.nights.start
   for index, stay in stays {
     invariant booking.nights.start <= reached
+    invariant if index > 0 { stays[0].nights.start == booking.nights.start }
+    invariant reached == if index > 0 { stays[index - 1].nights.end } else { booking.nights.start }
     invariant every night: Int {
       stays[..index].count(done => done.nights.start <= night < done.nights.end)
         == if booking.nights.start <= night < reached { 1 } else { 0 }
     }
 
     if stay.nights.start != reached { return false }
+    if index > 0 and stay.berth == stays[index - 1].berth { return false }
     reached = stay.nights.end
   }
 
@@ -148,6 +166,33 @@ pub fn Plan.checked(take marina: Marina, take outcomes: List<Outcome>) -> Plan? 
   Plan { marina, outcomes }
 }
 
+// The boat lies in another berth on this night than on the night before.
+spec fn moves_on(stays: [Stay], night: Int) -> Bool {
+  any before in stays {
+    any after in stays {
+      before.nights.start <= night - 1 < before.nights.end
+        and after.nights.start <= night < after.nights.end
+        and before.berth != after.berth
+    }
+  }
+}
+
+spec fn nights_with_a_move(outcome: Outcome, booking: Booking) -> Int {
+  :placed(stays) = outcome else return 0
+  range_list(booking.nights.start, booking.nights.end).count(night => moves_on(stays, night))
+}
+
 pub fn Plan.move_count(self) -> Int {
+  // A move is counted for each night on which a boat lies in another berth than the night before.
+  claim result == range_list(0, @outcomes.size).sum(index => {
+    nights_with_a_move(@outcomes[index], @marina.bookings[index])
+  })
+
+  prove every index, outcome in @outcomes {
+    nights_with_a_move(outcome, @marina.bookings[index]) == max(outcome.stays().size - 1, 0)
+  } by {
+    moves_between_stays(outcome, @marina.bookings[index])
+  }
+
   @outcomes.sum(outcome => if outcome is :placed(stays) { stays.size - 1 } else { 0 })
 }

@@ -53,3 +53,8 @@ test "rejects a night with no berth or two, and a booking with no answer" {
   expect not accepts_alone([(0, 0, 4), (1, 1, 2)])
   expect moves_if_accepted([placed([(0, 0, 4)])]) is none
 }
+
+test "rejects two stays running in one berth, which would be counted as a move" {
+  expect not accepts_alone([(0, 0, 2), (0, 2, 4)])
+  expect not accepts_alone([(0, 0, 1), (1, 1, 2), (1, 2, 3), (0, 3, 4)])
+}

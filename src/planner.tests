@@ -123,3 +123,15 @@ test "shows that a move is needed when only branching can" {
   expect answer.plan.move_count() == 1 and fewest_moves_by_model(answer.plan) == 1
   expect answer.is_proved_best()
 }
+
+test "a boat's two bookings back to back may get two berths, and that isn't a move" {
+  size = dimensions(10)
+  marina = Marina {
+    berths: [held_berth(size, [nights(0, 2)]), held_berth(size, [nights(2, 4)])],
+    bookings: [booking(size, 0, 2), booking(size, 2, 4)],
+  }
+
+  plan = solve(marina, a_little_work).plan
+  expect plan.outcomes.all(outcome => outcome is :placed(_))
+  expect plan.move_count() == 0
+}
