@@ -3,6 +3,7 @@
 part proofs/plan
 
 import ./marina { Berth, Booking, Marina, Nights }
+import ./reasons
 
 // Some of a booking's nights, all in one berth.
 pub data Stay { berth: Size, nights: Nights }
@@ -33,6 +34,10 @@ pub type Plan { pub readonly marina: Marina, pub readonly outcomes: List<Outcome
   // No berth takes two boats on one night.
   claim every later in 0..@outcomes.size {
     every earlier in 0..later { never_share(@outcomes[earlier], @outcomes[later]) }
+  }
+  // The reason for each refusal is true.
+  claim every index, outcome in @outcomes {
+    if outcome is :refused(refusal) { reasons.is_true(refusal, index, @marina) }
   }
 
 // The boat has exactly one berth on each night of its booking, and none on any other.
@@ -162,6 +167,7 @@ pub fn Plan.checked(take marina: Marina, take outcomes: List<Outcome>) -> Plan? 
   }
 
   if not are_apart(outcomes, marina.berths.size) { return none }
+  if not reasons.are_true(marina, outcomes) { return none }
 
   Plan { marina, outcomes }
 }

@@ -22,8 +22,11 @@ fn moves_if_accepted(outcomes: [Outcome]) -> Int? {
   Plan.checked(sample_marina(), outcomes).map(plan => plan.move_count())
 }
 
+// With only the first booking.
 fn accepts_alone(stays: [(Int, Int, Int)]) -> Bool {
-  moves_if_accepted([placed(stays), :refused(:too_big)]) is not none
+  var marina = sample_marina()
+  marina.bookings.truncate(1)
+  Plan.checked(marina, [placed(stays)]) is not none
 }
 
 test "accepts good plans, and counts their moves" {
@@ -57,4 +60,9 @@ test "rejects a night with no berth or two, and a booking with no answer" {
 test "rejects two stays running in one berth, which would be counted as a move" {
   expect not accepts_alone([(0, 0, 2), (0, 2, 4)])
   expect not accepts_alone([(0, 0, 1), (1, 1, 2), (1, 2, 3), (0, 3, 4)])
+}
+
+test "rejects a plan that refuses a booking for a false reason" {
+  expect moves_if_accepted([placed([(0, 0, 4)]), :refused(:too_big)]) is none
+  expect moves_if_accepted([:refused(:too_big), :refused(:too_big)]) is none
 }
