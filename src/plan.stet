@@ -3,7 +3,7 @@
 part proofs/plan
 
 import ./marina { Berth, Booking, Marina, Nights }
-import ./reasons
+import ./reasons { Draft }
 
 // Some of a booking's nights, all in one berth.
 pub data Stay { berth: Size, nights: Nights }
@@ -37,7 +37,9 @@ pub type Plan { pub readonly marina: Marina, pub readonly outcomes: List<Outcome
   }
   // The reason for each refusal is true.
   claim every index, outcome in @outcomes {
-    if outcome is :refused(refusal) { reasons.is_true(refusal, index, @marina) }
+    if outcome is :refused(refusal) {
+      reasons.is_true(refusal, index, Draft { marina: @marina, outcomes: @outcomes })
+    }
   }
 
 // The boat has exactly one berth on each night of its booking, and none on any other.
@@ -167,7 +169,7 @@ pub fn Plan.checked(take marina: Marina, take outcomes: List<Outcome>) -> Plan? 
   }
 
   if not are_apart(outcomes, marina.berths.size) { return none }
-  if not reasons.are_true(marina, outcomes) { return none }
+  if not reasons.are_true(Draft { marina, outcomes }) { return none }
 
   Plan { marina, outcomes }
 }

@@ -65,4 +65,5 @@ test "rejects two stays running in one berth, which would be counted as a move" 
 test "rejects a plan that refuses a booking for a false reason" {
   expect moves_if_accepted([placed([(0, 0, 4)]), :refused(:too_big)]) is none
   expect moves_if_accepted([:refused(:too_big), :refused(:too_big)]) is none
+  expect moves_if_accepted([placed([(0, 0, 4)]), :refused(:no_room([], [nights(1, 3)]))]) is none
 }

@@ -1,7 +1,14 @@
 // Checks that the reason for each refusal is true. The rules are stated night by night, and neither
 // they nor the check use the code that decides whom to refuse.
+part crowd, proofs/reasons
+
 import ./marina { Berth, Booking, Marina, Nights }
 import ./plan { Outcome, Refusal }
+import ./timeline { Timeline }
+
+// A plan whose refusals are yet to be checked. It has one outcome for each booking, and its stays
+// are in berths that exist.
+pub data Draft { marina: read Marina, outcomes: [Outcome] }
 
 spec fn fits(booking: Booking, berth: Berth) -> Bool {
   booking.dimensions.length <= berth.limits.length
@@ -29,14 +36,49 @@ spec fn is_closed(nights: Nights, booking: Booking, berths: [Berth]) -> Bool {
   }
 }
 
-pub spec fn is_true(refusal: Refusal, index: Int, marina: Marina) -> Bool {
-  booking = marina.bookings.get(index) else return false
-  fits_any = any berth in marina.berths { fits(booking, berth) }
+// The boat is staying that night, and is either the booking at `index` or one that was placed.
+spec fn wants_berth(boat: Int, index: Int, night: Int, draft: Draft) -> Bool {
+  draft.marina.bookings.get(boat) is some(booking)
+    and is_staying(booking, night)
+    and (boat == index or draft.outcomes.get(boat) is some(:placed(_)))
+}
+
+// For one night, `berth_of` gives a berth each to the booking at `index` and those placed before
+// it.
+spec fn is_arrangement(berth_of: [Size], index: Int, night: Int, draft: Draft) -> Bool {
+  index < berth_of.size and index < draft.marina.bookings.size and every boat in 0..index + 1 {
+    if wants_berth(boat, index, night, draft) {
+      draft.marina.berths.get(berth_of[boat]) is some(berth)
+        and can_take(berth, draft.marina.bookings[boat], night)
+        and every other in 0..boat {
+          if wants_berth(other, index, night, draft) { berth_of[other] != berth_of[boat] }
+        }
+    }
+  }
+}
+
+// On this night of its stay, the boat fits an open berth, but there's no way to arrange it along
+// with the bookings that were placed before it. Later bookings don't come into it.
+spec fn is_full_on(night: Int, index: Int, draft: Draft) -> Bool {
+  booking = draft.marina.bookings.get(index) else return false
+  is_staying(booking, night)
+    and (any berth in draft.marina.berths { can_take(berth, booking, night) })
+    and every berth_of: List<Size> { not is_arrangement(berth_of, index, night, draft) }
+}
+
+spec fn is_full(nights: Nights, index: Int, draft: Draft) -> Bool {
+  every night in nights.start..nights.end { is_full_on(night, index, draft) }
+}
+
+pub spec fn is_true(refusal: Refusal, index: Int, draft: Draft) -> Bool {
+  booking = draft.marina.bookings.get(index) else return false
+  fits_any = any berth in draft.marina.berths { fits(booking, berth) }
   match refusal {
     :too_big => not fits_any
     :no_room(closed, full) => fits_any
       and closed.size + full.size > 0
-      and every nights in closed { is_closed(nights, booking, marina.berths) }
+      and (every nights in closed { is_closed(nights, booking, draft.marina.berths) })
+      and every nights in full { is_full(nights, index, draft) }
   }
 }
 
@@ -57,27 +99,84 @@ fn check_closed(nights: Nights, booking: Booking, berths: [Berth]) -> Bool {
     )
 }
 
-fn check_refusal(refusal: Refusal, index: Size, marina: Marina) -> Bool {
-  claim if result { is_true(refusal, index, marina) }
-
-  booking = marina.bookings[index]
-  fits_any = marina.berths.any(berth => booking.dimensions.fits_in(berth.limits))
-  :no_room(closed, full) = refusal else return not fits_any
-  if not fits_any or (closed.is_empty() and full.is_empty()) { return false }
-  closed.all(nights => check_closed(nights, booking, marina.berths))
+spec fn are_packed(crowds: [Crowd], index: Int, draft: Draft) -> Bool {
+  every crowd in crowds { is_packed(crowd, index, [], draft) }
 }
 
-// There's one outcome for each booking.
-pub fn are_true(marina: Marina, outcomes: [Outcome]) -> Bool {
+fn check_full(nights: Nights, index: Size, draft: Draft, edit crowds: [Crowd]) -> Bool {
+  proved require are_packed(crowds, index, draft)
+  claim if result { is_full(nights, index, draft) }
+  claim if result { are_packed(crowds, index, draft) }
+
+  booking = draft.marina.bookings[index]
+  if not booking.nights.includes(nights) { return false }
+
+  var reached = nights.start
+  while reached < nights.end {
+    invariant are_packed(crowds, index, draft)
+    invariant nights.start <= reached
+    invariant every night in nights.start..min(reached, nights.end) {
+      is_full_on(night, index, draft)
+    }
+
+    period = crowds.partition_point(crowd => crowd.nights.end <= reached)
+    period_nights = crowds[period].nights
+    if not period_nights.has(reached) { return false }
+    if not draft.marina.berths.any(
+      berth => booking.dimensions.fits_in(berth.limits) and berth.is_open(period_nights)
+    ) {
+      return false
+    }
+
+    if not crowds[period].shuts_out(index, draft) { return false }
+
+    prove every night in reached..min(period_nights.end, nights.end) {
+      is_full_on(night, index, draft)
+    } by {
+      prove every berth_of: List<Size> { not is_arrangement(berth_of, index, night, draft) } by {
+        leaves_one_over(crowds[period], index, night, berth_of, draft)
+      }
+    }
+
+    reached = period_nights.end
+  }
+
+  true
+}
+
+fn check_refusal(refusal: Refusal, index: Size, draft: Draft, edit crowds: [Crowd]) -> Bool {
+  proved require are_packed(crowds, index, draft)
+  claim if result { is_true(refusal, index, draft) }
+  claim if result { are_packed(crowds, index, draft) }
+
+  booking = draft.marina.bookings[index]
+  fits_any = draft.marina.berths.any(berth => booking.dimensions.fits_in(berth.limits))
+  :no_room(closed, full) = refusal else return not fits_any
+  if not fits_any or (closed.is_empty() and full.is_empty()) { return false }
+  if not closed.all(nights => check_closed(nights, booking, draft.marina.berths)) { return false }
+  for at, nights in full {
+    invariant are_packed(crowds, index, draft)
+    invariant every done in full[..at] { is_full(done, index, draft) }
+
+    if not check_full(nights, index, draft, edit crowds) { return false }
+  }
+
+  true
+}
+
+pub fn are_true(draft: Draft) -> Bool {
   claim if result {
-    every index, outcome in outcomes {
-      if outcome is :refused(refusal) { is_true(refusal, index, marina) }
+    every index, outcome in draft.outcomes {
+      if outcome is :refused(refusal) { is_true(refusal, index, draft) }
     }
   }
 
-  for index, outcome in outcomes {
+  var crowds = crowds_of(draft)
+  for index, outcome in draft.outcomes {
+    invariant are_packed(crowds, index, draft)
+
     :refused(refusal) = outcome else continue
-    if not check_refusal(refusal, index, marina) { return false }
+    if not check_refusal(refusal, index, draft, edit crowds) { return false }
   }
 
   true
