@@ -22,18 +22,10 @@ fn Outcome.stays(self) -> [Stay] {
 }
 
 pub type Plan { pub readonly marina: Marina, pub readonly outcomes: List<Outcome> }
-  // Every booking is answered.
-  claim @outcomes.size == @marina.bookings.size
+  // Every booking is answered, each boat has a safe berth on each night, and none shares one.
+  claim is_workable(@outcomes, @marina)
   claim every index, outcome in @outcomes {
-    if outcome is :placed(stays) {
-      houses(stays, @marina.bookings[index])
-        and is_itinerary(stays, @marina.bookings[index].nights)
-        and every stay in stays { is_safe(stay, @marina.bookings[index], @marina.berths) }
-    }
-  }
-  // No berth takes two boats on one night.
-  claim every later in 0..@outcomes.size {
-    every earlier in 0..later { never_share(@outcomes[earlier], @outcomes[later]) }
+    if outcome is :placed(stays) { is_itinerary(stays, @marina.bookings[index].nights) }
   }
   // The reason for each refusal is true.
   claim every index, outcome in @outcomes {
@@ -41,6 +33,20 @@ pub type Plan { pub readonly marina: Marina, pub readonly outcomes: List<Outcome
       reasons.is_true(refusal, index, Draft { marina: @marina, outcomes: @outcomes })
     }
   }
+
+// What any plan has to do for the bookings that it places, whoever made it and whomever it refuses.
+spec fn is_workable(outcomes: [Outcome], marina: Marina) -> Bool {
+  outcomes.size == marina.bookings.size
+    and (every index, outcome in outcomes {
+      if outcome is :placed(stays) {
+        houses(stays, marina.bookings[index])
+          and every stay in stays { is_safe(stay, marina.bookings[index], marina.berths) }
+      }
+    })
+    and every later in 0..outcomes.size {
+      every earlier in 0..later { never_share(outcomes[earlier], outcomes[later]) }
+    }
+}
 
 // The boat has exactly one berth on each night of its booking, and none on any other.
 spec fn houses(stays: [Stay], booking: Booking) -> Bool {
@@ -203,4 +209,22 @@ pub fn Plan.move_count(self) -> Int {
   }
 
   @outcomes.sum(outcome => if outcome is :placed(stays) { stays.size - 1 } else { 0 })
+}
+
+// Nobody is turned away who could have been taken. However a rival plan moves the boats around, and
+// whichever later bookings it drops, it has to drop an earlier one to place one that was refused.
+pub proof fn no_refusal_is_needless(plan: Plan, rival: [Outcome], index: Size) {
+  require is_workable(rival, plan.marina), index < rival.size
+  require plan.outcomes[index] is :refused(_), rival[index] is :placed(_)
+  claim any earlier in 0..index {
+    plan.outcomes[earlier] is :placed(_) and rival[earlier] is :refused(_)
+  }
+
+  if every earlier in 0..index {
+    plan.outcomes[earlier] is :refused(_) or rival[earlier] is :placed(_)
+  } {
+    if plan.outcomes[index] is :refused(refusal) {
+      rival_disproves(refusal, index, Draft { marina: plan.marina, outcomes: plan.outcomes }, rival)
+    }
+  }
 }

@@ -21,11 +21,11 @@ spec fn is_open_on(berth: Berth, night: Int) -> Bool {
   any absence in holder.absences { absence.start <= night < absence.end }
 }
 
-spec fn can_take(berth: Berth, booking: Booking, night: Int) -> Bool {
+pub spec fn can_take(berth: Berth, booking: Booking, night: Int) -> Bool {
   fits(booking, berth) and is_open_on(berth, night)
 }
 
-spec fn is_staying(booking: Booking, night: Int) -> Bool {
+pub spec fn is_staying(booking: Booking, night: Int) -> Bool {
   booking.nights.start <= night < booking.nights.end
 }
 
@@ -37,15 +37,14 @@ spec fn is_closed(nights: Nights, booking: Booking, berths: [Berth]) -> Bool {
 }
 
 // The boat is staying that night, and is either the booking at `index` or one that was placed.
-spec fn wants_berth(boat: Int, index: Int, night: Int, draft: Draft) -> Bool {
+pub spec fn wants_berth(boat: Int, index: Int, night: Int, draft: Draft) -> Bool {
   draft.marina.bookings.get(boat) is some(booking)
     and is_staying(booking, night)
     and (boat == index or draft.outcomes.get(boat) is some(:placed(_)))
 }
 
-// For one night, `berth_of` gives a berth each to the booking at `index` and those placed before
-// it.
-spec fn is_arrangement(berth_of: [Size], index: Int, night: Int, draft: Draft) -> Bool {
+// For one night, `berth_of` gives a berth each to the booking at `index` and all placed before it.
+pub spec fn is_arrangement(berth_of: [Size], index: Int, night: Int, draft: Draft) -> Bool {
   index < berth_of.size and index < draft.marina.bookings.size and every boat in 0..index + 1 {
     if wants_berth(boat, index, night, draft) {
       draft.marina.berths.get(berth_of[boat]) is some(berth)
@@ -59,7 +58,7 @@ spec fn is_arrangement(berth_of: [Size], index: Int, night: Int, draft: Draft) -
 
 // On this night of its stay, the boat fits an open berth, but there's no way to arrange it along
 // with the bookings that were placed before it. Later bookings don't come into it.
-spec fn is_full_on(night: Int, index: Int, draft: Draft) -> Bool {
+pub spec fn is_full_on(night: Int, index: Int, draft: Draft) -> Bool {
   booking = draft.marina.bookings.get(index) else return false
   is_staying(booking, night)
     and (any berth in draft.marina.berths { can_take(berth, booking, night) })
@@ -99,6 +98,10 @@ fn check_closed(nights: Nights, booking: Booking, berths: [Berth]) -> Bool {
     )
 }
 
+fn fits_open_berth(nights: Nights, booking: Booking, berths: [Berth]) -> Bool {
+  berths.any(berth => booking.dimensions.fits_in(berth.limits) and berth.is_open(nights))
+}
+
 spec fn are_packed(crowds: [Crowd], index: Int, draft: Draft) -> Bool {
   every crowd in crowds { is_packed(crowd, index, [], draft) }
 }
@@ -122,12 +125,7 @@ fn check_full(nights: Nights, index: Size, draft: Draft, edit crowds: [Crowd]) -
     period = crowds.partition_point(crowd => crowd.nights.end <= reached)
     period_nights = crowds[period].nights
     if not period_nights.has(reached) { return false }
-    if not draft.marina.berths.any(
-      berth => booking.dimensions.fits_in(berth.limits) and berth.is_open(period_nights)
-    ) {
-      return false
-    }
-
+    if not fits_open_berth(period_nights, booking, draft.marina.berths) { return false }
     if not crowds[period].shuts_out(index, draft) { return false }
 
     prove every night in reached..min(period_nights.end, nights.end) {
