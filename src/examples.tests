@@ -34,7 +34,7 @@ pub fn small_marina(seed: u32) -> Marina {
       if rng.chance(0.5) {
         visitor_berth(limits)
       } else {
-        held_berth(limits, random_absences(edit rng))
+        held_berth(limits, random_absences(edit rng, last_night))
       }
     )
   }
@@ -48,14 +48,39 @@ pub fn small_marina(seed: u32) -> Marina {
   marina
 }
 
+// An overbooked season of 30 to 60 nights, at a marina of 6 to 10 berths in rows of identical ones.
+// A row is for visitors, or its holders go away together, or all but one of it is for visitors.
+pub fn marina_in_rows(seed: u32) -> Marina {
+  var rng = random.new(seed), marina = Marina { berths: [], bookings: [] }
+  (berth_count, night_count) = (rng.between(6, 10), rng.between(30, 60))
+  while marina.berths.size < berth_count {
+    limits = random_dimensions(edit rng, 2, 4)
+    held = held_berth(limits, random_absences(edit rng, night_count - 1))
+    kind = rng.below(3)
+    for place in 0..min(rng.between(2, 5), berth_count - marina.berths.size) {
+      is_held = kind == 1 or (kind == 2 and place == 0)
+      marina.berths.push(if is_held { held } else { visitor_berth(limits) })
+    }
+  }
+
+  rng.shuffle(edit marina.berths)
+  for _ in 0..berth_count * night_count / 3 {
+    start = rng.below(night_count)
+    end = min(start + rng.between(1, 10), night_count)
+    marina.bookings.push(booking(random_dimensions(edit rng, 1, 3), start, end))
+  }
+
+  marina
+}
+
 fn random_dimensions(edit rng: random.Rng, low: Int, high: Int) -> Dimensions {
   sizes = List.filled_by(3, _ => Measure.units(1000 * rng.between(low, high)))
   dimensions(sizes[0], sizes[1], sizes[2])
 }
 
-fn random_absences(edit rng: random.Rng) -> List<Nights> {
+fn random_absences(edit rng: random.Rng, last: Int) -> List<Nights> {
   var absences = List<Nights>(), start = rng.between(-1, 3)
-  while start <= last_night {
+  while start <= last {
     end = start + rng.between(1, 6)
     absences.push(nights(start, end))
     start = end + rng.between(1, 2)

@@ -1,7 +1,10 @@
 import random
-import ./examples { booking, dimensions, held_berth, nights, small_marina, visitor_berth }
+import ./examples {
+  booking, dimensions, held_berth, marina_in_rows, nights, small_marina, visitor_berth,
+}
 import ./marina { Booking }
 import ./model
+import ./row_model
 
 const a_little_work = 1_000_000
 const ample_work = 1_000_000_000_000
@@ -64,13 +67,17 @@ test "finds a plan with no moves that's hidden in a full marina" {
   expect plan.move_count() == 0
 }
 
-fn fewest_moves_by_model(plan: Plan) -> Int {
+fn placed_bookings(plan: Plan) -> List<Booking> {
   var placed = List<Booking>()
   for index, outcome in plan.outcomes {
     if outcome is :placed(_) { placed.push(plan.marina.bookings[index]) }
   }
 
-  model.fewest_moves(plan.marina.berths, placed)
+  placed
+}
+
+fn fewest_moves_by_model(plan: Plan) -> Int {
+  model.fewest_moves(plan.marina.berths, placed_bookings(plan))
 }
 
 test "however early it's cut short, it never says that more moves are needed than are" (seed: u32) {
@@ -134,4 +141,17 @@ test "a boat's two bookings back to back may get two berths, and that isn't a mo
   plan = solve(marina, a_little_work).plan
   expect plan.outcomes.all(outcome => outcome is :placed(_))
   expect plan.move_count() == 0
+}
+
+test "in rows of identical berths, finds the fewest moves, or a range that has them" (seed: u32) {
+  set_time_limit(120s)
+  marina = marina_in_rows(seed)
+  answer = solve(marina, ample_work)
+  fewest = row_model.fewest_moves(marina.berths, placed_bookings(answer.plan))
+  expect answer.plan.move_count() == fewest and answer.is_proved_best()
+
+  for work in [0, 10_000, a_little_work, 30 * a_little_work] {
+    hurried = solve(marina, work)
+    expect hurried.moves_needed <= fewest <= hurried.plan.move_count()
+  }
 }
