@@ -1,41 +1,26 @@
-import ./admission
-import ./examples { small_marina }
+import ./examples { marina_in_rows, small_marina }
 import ./model
-import ./puzzle { split }
-import ./timeline { Timeline }
+import ./search_parts { bookings_of, expect_safe, puzzles_of }
+import ./row_model
 
-// Searches each of a small marina's puzzles from its first routes, with no annealing to help.
-// Returns the progress on each, with the model's fewest moves.
-fn search_small_marina(seed: u32, branch_count: Int) -> List<(Progress, Int)> {
-  marina = small_marina(seed)
-  timeline = Timeline(marina)
-  var accepted = List<Size>()
-  for index, refusal in admission.refusals(marina, timeline) {
-    if refusal is none { accepted.push(index) }
-  }
-
-  split(marina, timeline, accepted).map(puzzle => {
-    pools = Pools(puzzle)
-    var progress = Progress { routes: puzzle.first_routes(), moves_needed: 0 }
-    search(puzzle, pools, Relaxation(puzzle, pools), branch_count, edit progress)
-    expect_safe(puzzle, progress)
-    (
-      progress,
-      model.fewest_moves(marina.berths, puzzle.bookings.map(index => marina.bookings[index])),
-    )
-  })
+// Searches from the puzzle's first routes, with no annealing to help.
+fn search_alone(puzzle: Puzzle, branch_count: Int) -> Progress {
+  pools = Pools(puzzle)
+  var progress = Progress { routes: puzzle.first_routes(), moves_needed: 0 }
+  search(puzzle, pools, Relaxation(puzzle, pools), branch_count, edit progress)
+  expect_safe(puzzle, progress.routes)
+  progress
 }
 
-fn expect_safe(puzzle: Puzzle, progress: Progress) {
-  var taken = Set<(Size, Size)>()
-  for boat, route in progress.routes {
-    span = puzzle.spans[boat]
-    expect route.size == span.end - span.start
-    for step, berth in route {
-      expect puzzle.fitting[boat].has(berth) and puzzle.open[span.start + step].has(berth)
-      expect taken.add((berth, span.start + step))
-    }
-  }
+// Returns the progress on each of a small marina's puzzles, with the model's fewest moves.
+fn search_small_marina(seed: u32, branch_count: Int) -> List<(Progress, Int)> {
+  marina = small_marina(seed)
+  puzzles_of(marina).map(puzzle => {
+    (
+      search_alone(puzzle, branch_count),
+      model.fewest_moves(marina.berths, bookings_of(puzzle, marina)),
+    )
+  })
 }
 
 // Only about one marina in fourteen needs more than a few branches, so this tries many.
@@ -51,4 +36,21 @@ test "a search that's cut short doesn't pass for a finished one" (seed: u32) {
   for (progress, fewest) in search_small_marina(seed, each(0, 1, 2, 5)) {
     expect progress.moves_needed <= fewest
   }
+}
+
+test "in rows of identical berths, a search that finishes has the model's fewest moves" {
+  set_time_limit(120s)
+  var finished_with_moves = 0
+  for seed in 0..60 {
+    marina = marina_in_rows(u32(seed))
+    for puzzle in puzzles_of(marina) {
+      progress = search_alone(puzzle, 200)
+      fewest = row_model.fewest_moves(marina.berths, bookings_of(puzzle, marina))
+      expect progress.moves_needed <= fewest <= count_moves(progress.routes)
+      if progress.is_finished() and fewest > 0 { finished_with_moves += 1 }
+    }
+  }
+
+  // A search that never finished would pass the rest of this test.
+  expect finished_with_moves >= 50
 }

@@ -1,0 +1,31 @@
+// Helpers for testing one part of the search by itself, where the others can't hide its mistakes.
+import ./admission
+import ./marina { Booking, Marina }
+import ./puzzle { Puzzle, Route, split }
+import ./timeline { Timeline }
+
+pub fn puzzles_of(marina: Marina) -> List<Puzzle> {
+  timeline = Timeline(marina)
+  var accepted = List<Size>()
+  for index, refusal in admission.refusals(marina, timeline) {
+    if refusal is none { accepted.push(index) }
+  }
+
+  split(marina, timeline, accepted)
+}
+
+pub fn bookings_of(puzzle: Puzzle, marina: Marina) -> List<Booking> {
+  puzzle.bookings.map(index => marina.bookings[index])
+}
+
+pub fn expect_safe(puzzle: Puzzle, routes: [Route]) {
+  var taken = Set<(Size, Size)>()
+  for boat, route in routes {
+    span = puzzle.spans[boat]
+    expect route.size == span.end - span.start
+    for step, berth in route {
+      expect puzzle.fitting[boat].has(berth) and puzzle.open[span.start + step].has(berth)
+      expect taken.add((berth, span.start + step))
+    }
+  }
+}
