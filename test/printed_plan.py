@@ -8,19 +8,12 @@ import itertools
 import re
 from collections import defaultdict, namedtuple
 
-from season import FIRST_DAY, day
+from refusals import refusals
+from season import FIRST_DAY, day, fits, is_open
 
 Checked = namedtuple("Checked", "placed moves moves_needed")
 
 WEEKDAYS = "Mon Tue Wed Thu Fri Sat Sun".split()
-
-
-def fits(size, berth):
-    return all(measure <= limit for measure, limit in zip(size, berth.limits))
-
-
-def is_open(berth, night):
-    return not berth.holder or any(night in absence for absence in berth.absences)
 
 
 def day_title(night):
@@ -98,12 +91,15 @@ def check(text, season):
     if moves:
         expected += ["Moves", *moves, ""]
 
-    refused = [booking for booking in season.bookings if booking not in places]
+    refused = refusals(season)
+    for booking in season.bookings:
+        assert (booking in places) != (booking in refused), (booking, refused.get(booking))
     if refused:
         expected.append("Not placed")
-        for booking in refused:
+        for booking, reasons in refused.items():
             arrives, departs = day(booking.nights.start), day(booking.nights.stop)
             expected.append(f"  {title(booking)}, arriving {arrives} and departing {departs}")
+            expected += [f"    {reason}" for reason in reasons]
         expected.append("")
 
     expected.append(
@@ -123,9 +119,8 @@ def check(text, season):
     elif moves:
         expected.append("No plan for the placed bookings has fewer moves.")
 
-    # The padding between columns, and the reasons under each refusal, are left out.
-    assert len(re.findall(r", arriving .*\n    \w", text)) == len(refused)
-    printed = re.sub(r"(?<=\S)  +", "  ", re.sub(r"^    .*\n", "", text, flags=re.M)).splitlines()
+    # The padding between columns is left out.
+    printed = re.sub(r"(?<=\S)  +", "  ", text).splitlines()
     for line, wanted in itertools.zip_longest(printed, expected):
         assert line == wanted, f"printed {line!r} in place of {wanted!r}"
     return Checked([b for b in season.bookings if b in places], len(moves), moves_needed)

@@ -17,6 +17,14 @@ def day(night):
     return FIRST_DAY + datetime.timedelta(night)
 
 
+def fits(size, berth):
+    return all(measure <= limit for measure, limit in zip(size, berth.limits))
+
+
+def is_open(berth, night):
+    return not berth.holder or any(night in absence for absence in berth.absences)
+
+
 def make_season(berth_count, night_count, seed):
     """A marina that's asked for a little more than it can take."""
     rng = random.Random(seed)

@@ -10,6 +10,16 @@ assert check(text, season).moves > 0
 assert text.endswith("No plan for the placed bookings has fewer moves.\n")
 assert plan(season, effort=10) == text
 
+# Tiny marinas have no berth at all for some boats, and so give every kind of reason.
+texts = ""
+for seed in range(60):
+    season = make_season(2 + seed % 8, 90, seed)
+    text = plan(season, effort=1)
+    check(text, season)
+    texts += text
+for reason in ["too long", "too wide", "too deep", "No one berth", "aren't away", "Earlier book"]:
+    assert reason in texts, reason
+
 # A year at a very large one is cut short, but the search still saves most of the moves.
 season = make_season(500, 365, seed=2)
 text = plan(season, effort=3)
