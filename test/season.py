@@ -25,14 +25,15 @@ def is_open(berth, night):
     return not berth.holder or any(night in absence for absence in berth.absences)
 
 
-def make_season(berth_count, night_count, seed):
-    """A marina that's asked for a little more than it can take."""
+def make_season(berth_count, night_count, seed, row_length=1):
+    """A marina that's asked for a little more than it can take. A row's berths are one size."""
     rng = random.Random(seed)
     berths, nights_open = [], 0
     for number in range(berth_count):
-        length = rng.choice([8, 10, 10, 12, 12, 14, 16, 20])
-        beam = round(length / 4 + rng.choice([1.2, 1.6]), 1)
-        draft = round(length / 10 + rng.choice([0.6, 1, 1.5]), 1)
+        if number % row_length == 0:
+            length = rng.choice([8, 10, 10, 12, 12, 14, 16, 20])
+            beam = round(length / 4 + rng.choice([1.2, 1.6]), 1)
+            draft = round(length / 10 + rng.choice([0.6, 1, 1.5]), 1)
         holder = f"Holder {number}" if rng.random() < 0.6 else ""
         absences, leaves = [], rng.randint(0, 20)
         while holder and leaves < night_count:
