@@ -1,5 +1,6 @@
 import random
-import ./examples { marina_in_rows }
+import ./examples { booking, dimensions, marina_in_rows, visitor_berth }
+import ./marina { Marina }
 import ./puzzle { count_moves }
 import ./row_model
 import ./search_parts { bookings_of, puzzles_of }
@@ -49,4 +50,29 @@ test "decisions that a plan follows never rule it out, at any prices" (seed: u32
       relaxation.adjust(pools, pace)
     }
   }
+}
+
+test "undoing a decision leaves the others, and only one for inside a pool settles a boat" {
+  // The boats for the night after fit different berths, so each berth is a pool.
+  sizes = [dimensions(10), dimensions(11), dimensions(12)]
+  marina = Marina {
+    berths: sizes.map(size => visitor_berth(size)),
+    bookings: [booking(sizes[0], 0, 2), booking(sizes[1], 1, 2), booking(sizes[2], 1, 2)],
+  }
+
+  [puzzle] = puzzles_of(marina) else panic("the stays overlap")
+  pools = Pools(puzzle)
+  var relaxation = Relaxation(puzzle, pools)
+  outside = Decision { boat: 0, period: 0, pool: 0, is_inside: false }
+  relaxation.decide(outside)
+  expect not relaxation.is_settled(0, 0)
+
+  inside = Decision { ..outside, pool: 2, is_inside: true }
+  relaxation.decide(inside)
+  expect relaxation.is_settled(0, 0) and not relaxation.is_settled(0, 1)
+  expect relaxation.evaluate(puzzle, pools) == 0 and relaxation.routes[0][0] == 2
+
+  relaxation.undo(inside)
+  expect not relaxation.is_settled(0, 0)
+  expect relaxation.evaluate(puzzle, pools) == 0 and relaxation.routes[0][0] == 1
 }

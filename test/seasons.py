@@ -20,6 +20,10 @@ for seed in range(60):
 for reason in ["too long", "too wide", "too deep", "No one berth", "aren't away", "Earlier book"]:
     assert reason in texts, reason
 
+# Three years have far more comings and goings than one.
+season = make_season(20, 1100, seed=3, row_length=4)
+check(plan(season, effort=1), season)
+
 # A year at a very large one is cut short, but the search still saves most of the moves.
 season = make_season(500, 365, seed=2)
 text = plan(season, effort=3)
