@@ -45,6 +45,19 @@ test "a holder of only spaces is no holder" {
   expect read_berths(berths_header + "V1,10,3,2,  \n")[0].holder is none
 }
 
+test "names are compared without regard to case or to spaces at either end, in any alphabet" {
+  (name, same) = ("Å1", each("å1", " Å1 ", "\u{a0}å1\u{a0}"))
+  berth_rows = berths_header + "{name},10,3,2,Ada\n"
+  expect berths_mistake(berth_rows + "{same},9,3,2,\n").contains("is listed twice")
+
+  stay = "Tern,2027-07-01,2027-07-02,9,3,1\n"
+  expect bookings_mistake("{name},{stay}{same},{stay}").contains("is listed twice")
+
+  var berths = read_berths(berth_rows)
+  read_absences(absences_header + "{same},1970-01-03,1970-01-06\n", edit berths)
+  expect berths[0].holder?.absences == [Nights { start: 2, end: 5 }]
+}
+
 test "mistakes in the berths" {
   expect berths_mistake("") == "there's no column called berth, on line 1"
   expect berths_mistake("berth,length,beam,draft,owner\nP1,9,3,2,Ada\n")

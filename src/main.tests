@@ -130,3 +130,11 @@ test "warns in the plan and on standard error if the search is cut short" with s
     expect run.stderr == "berth-planner: warning: {warning}"
   })
 }
+
+test "on a terminal, the warning is shown just once" with scenarios {
+  with_tool(() => {
+    process = start_command("berths bookings --absences absences --effort 0", has_terminal: true)
+    expect process.wait_for_exit(1m) == 0
+    expect process.terminal_output().count("the search was cut short") == 1
+  })
+}
