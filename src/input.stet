@@ -64,6 +64,12 @@ fn nights_between(first_day: time.Date, last_day: time.Date) -> Nights {
   Nights { start: first_day.day_number(), end: last_day.day_number() }
 }
 
+// The CSV library only trims ASCII spaces, and a spreadsheet may leave a no-break one in a cell.
+fn holder_named(cell: Text?) -> Holder? {
+  name = try cell
+  if unicode.trim(name).is_empty() { none } else { Holder(name) }
+}
+
 pub fn read_berths(text: Str) -> List<Berth> {
   var berths = List<Berth>(), names = Set<Text>()
   for (line, row) in read_rows<BerthRow>(text) {
@@ -74,7 +80,7 @@ pub fn read_berths(text: Str) -> List<Berth> {
     berths.push(Berth {
       name: row.berth,
       limits: Dimensions { length: row.length, beam: row.beam, draft: row.draft },
-      holder: row.holder.map(name => Holder(name)),
+      holder: holder_named(row.holder),
     })
   }
 

@@ -42,7 +42,8 @@ test "reads a spreadsheet's file, with its own order of columns and some to spar
 }
 
 test "a holder of only spaces is no holder" {
-  expect read_berths(berths_header + "V1,10,3,2,  \n")[0].holder is none
+  spaces = each("  ", "\u{a0}")
+  expect read_berths(berths_header + "V1,10,3,2,{spaces}\n")[0].holder is none
 }
 
 test "names are compared without regard to case or to spaces at either end, in any alphabet" {
