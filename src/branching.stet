@@ -15,6 +15,8 @@ fn next_decision(
   relaxation: Relaxation,
   changes: [List<Int>],
 ) -> Decision? {
+  claim if result is some(decision) { decision.is_inside }
+
   var chosen: Decision? = none, highest_score = -1
   for boat, route in relaxation.routes {
     for step, pool in route {
@@ -39,6 +41,8 @@ fn explore(
   edit relaxation: Relaxation,
   edit progress: Progress,
 ) -> Decision? {
+  claim if result is some(decision) { decision.is_inside }
+
   var changes = relaxation.routes.map(route => List.filled(route.size, 0))
   var previous = copy relaxation.routes, best = count_moves(progress.routes)
   for pass in 0..passes_per_branch {
@@ -63,6 +67,39 @@ fn explore(
   next_decision(puzzle, pools, relaxation, changes)
 }
 
+// For proofs, a plan is each boat's pool in each period.
+type Layout = List<List<Size>>
+
+spec fn follows(layout: Layout, decision: Decision) -> Bool {
+  is_inside =
+    layout.get(decision.boat) is some(pools) and pools.get(decision.period) == decision.pool
+  is_inside == decision.is_inside
+}
+
+spec fn is_in_branch(layout: Layout, path: [Decision]) -> Bool {
+  every decision in path { follows(layout, decision) }
+}
+
+// The layout is in a branch that comes after the path's. Each decision is tried inside first.
+spec fn is_after(layout: Layout, path: [Decision]) -> Bool {
+  last = path.last() else return false
+  before = path[..path.size - 1]
+  is_after(layout, before)
+    or (is_in_branch(layout, before) and last.is_inside and not follows(layout, last))
+}
+
+spec fn is_in_any(layout: Layout, branches: [List<Decision>]) -> Bool {
+  any path in branches { is_in_branch(layout, path) }
+}
+
+// `done_with` has the path of each branch that was found to hold nothing better.
+fn finish(edit progress: Progress, done_with: ProofOnly<List<List<Decision>>>) {
+  // The routes are only called the best if no branch was left out. Tests seldom notice one that is.
+  proved require every layout: Layout { is_in_any(layout, done_with) }
+
+  progress.moves_needed = count_moves(progress.routes)
+}
+
 // Explores up to `branch_count` branches, depth first, and keeps any better routes. If that's all
 // of them, the routes are the best, and the progress is finished.
 pub fn search(
@@ -73,13 +110,25 @@ pub fn search(
   edit progress: Progress,
 ) {
   var path = List<Decision>()
+  spec var done_with = List<List<Decision>>()
   for _ in 0..branch_count {
+    invariant every layout: Layout {
+      is_in_any(layout, done_with) or is_in_branch(layout, path) or is_after(layout, path)
+    }
+
     if progress.is_finished() { return }
 
     var next = explore(puzzle, pools, edit relaxation, edit progress)
+    spec done_with = if next is none { done_with + [path] } else { done_with }
     while next is none {
+      invariant every layout: Layout {
+        is_in_any(layout, done_with)
+          or is_after(layout, if next is some(decision) { path + [decision] } else { path })
+          or (next is some(decision) and is_in_branch(layout, path + [decision]))
+      }
+
       undone = path.pop() else {
-        progress.moves_needed = count_moves(progress.routes)
+        finish(edit progress, proof_only(done_with))
         return
       }
 
