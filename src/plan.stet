@@ -102,7 +102,6 @@ fn are_unbroken(stays: [Stay], booking: Booking) -> Bool {
 
   var reached = booking.nights.start
   for index, stay in stays {
-    invariant booking.nights.start <= reached
     invariant if index > 0 { stays[0].nights.start == booking.nights.start }
     invariant reached == if index > 0 { stays[index - 1].nights.end } else { booking.nights.start }
     invariant every night: Int {

@@ -116,8 +116,7 @@ fn check_full(nights: Nights, index: Size, draft: Draft, edit crowds: [Crowd]) -
 
   var reached = nights.start
   while reached < nights.end {
-    invariant are_packed(crowds, index, draft)
-    invariant nights.start <= reached
+    // The nights are shown to be full a period at a time, so a stay of years costs no more.
     invariant every night in nights.start..min(reached, nights.end) {
       is_full_on(night, index, draft)
     }
@@ -152,10 +151,7 @@ fn check_refusal(refusal: Refusal, index: Size, draft: Draft, edit crowds: [Crow
   :no_room(closed, full) = refusal else return not fits_any
   if not fits_any or (closed.is_empty() and full.is_empty()) { return false }
   if not closed.all(nights => check_closed(nights, booking, draft.marina.berths)) { return false }
-  for at, nights in full {
-    invariant are_packed(crowds, index, draft)
-    invariant every done in full[..at] { is_full(done, index, draft) }
-
+  for nights in full {
     if not check_full(nights, index, draft, edit crowds) { return false }
   }
 
@@ -171,8 +167,6 @@ pub fn are_true(draft: Draft) -> Bool {
 
   var crowds = crowds_of(draft)
   for index, outcome in draft.outcomes {
-    invariant are_packed(crowds, index, draft)
-
     :refused(refusal) = outcome else continue
     if not check_refusal(refusal, index, draft, edit crowds) { return false }
   }

@@ -1,13 +1,6 @@
 // The lemmas that plan.stet's claims need.
 part of plan
 
-proof fn stays_are_in_order(stays: [Stay], nights: Nights, later: Int) {
-  require is_itinerary(stays, nights), 0 <= later < stays.size
-  claim every earlier in 0..later { stays[earlier].nights.end <= stays[later].nights.start }
-
-  if later > 0 { stays_are_in_order(stays, nights, later - 1) }
-}
-
 // Up to the end of the stay at `index`, there's one move for each stay before it.
 proof fn moves_so_far(stays: [Stay], nights: Nights, index: Int) {
   require is_itinerary(stays, nights), 0 <= index < stays.size
@@ -16,8 +9,6 @@ proof fn moves_so_far(stays: [Stay], nights: Nights, index: Int) {
 
   prove every later in 0..stays.size {
     every earlier in 0..later { stays[earlier].nights.end <= stays[later].nights.start }
-  } by {
-    stays_are_in_order(stays, nights, later)
   }
 
   Nights { start, end } = stays[index].nights
@@ -53,7 +44,6 @@ proof fn lies_somewhere(outcomes: [Outcome], marina: Marina, boat: Int, night: I
     and reasons.can_take(berth, marina.bookings[boat], night)
 
   if outcomes[boat] is :placed(stays) {
-    prove houses(stays, marina.bookings[boat])
     prove stays.count(stay => stay.nights.start <= night < stay.nights.end) == 1
   }
 }
@@ -109,8 +99,8 @@ proof fn rival_has_room(night: Int, index: Size, draft: Draft, rival: [Outcome])
   } by {
     lies_somewhere(rival, draft.marina, boat, night)
     lies_somewhere(rival, draft.marina, other, night)
-    prove never_share(rival[other], rival[boat])
   }
 
+  // So the rival's berths for the night are an arrangement, and a full night has none.
   prove reasons.is_arrangement(berth_of, index, night, draft)
 }

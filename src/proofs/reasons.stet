@@ -30,13 +30,7 @@ proof fn leaves_one_over(crowd: Crowd, index: Size, night: Int, berth_of: [Size]
       }
     }
 
-    prove needed.all_distinct(berth => berth)
-    prove needed.all_distinct(berth => occupant_of(berth, crowd))
     pigeonhole(needed, berth => berth_in(berth_of, occupant_of(berth, crowd)), needed)
-    prove needed.has(berth_of[index])
-    prove any berth in needed {
-      berth_in(berth_of, occupant_of(berth, crowd)) == berth_of[index]
-    }
   }
 }
 
