@@ -50,20 +50,40 @@ and effort give the same plan, and the seconds are rough. On made-up seasons, at
 
 ## What's proved and what's tested
 **Checked on every run, by a check that's proved.** No plan is printed unless it passes a check
-(src/plan.stet), and any plan that passes is proved to keep these rules:
+(src/plan.stet and src/reasons.stet), and any plan that passes is proved to keep these rules:
 - Each boat fits its berth in length, beam and draft.
 - No berth has two boats on one night.
 - A holder's berth is used only on nights inside a declared absence, and never on the night of a
   declared return.
 - Every booking is placed or refused. One that's placed has exactly one berth on each night of its
   stay, and none on any other night.
+- Nobody is turned away needlessly. Any other plan that keeps the rules above, however it moves the
+  boats, can only place a refused booking by dropping an earlier one that this plan places.
+- Each refusal's reason is true. Either the boat fits no berth, or it fits one and the reason names
+  at least one night of its stay. On a night that's put down to holders, no berth that it fits is
+  open. On one that's put down to earlier bookings, such a berth is open, but there's no way to
+  arrange the boat along with the earlier bookings that were placed.
+- The count of moves is the number of nights on which a boat lies in another berth than the night
+  before, added up over the boats.
 
-That the search always finds a plan that passes is only tested. If it didn't, the program would stop
-with an error.
+That the planner always finds a plan that passes is only tested. If it didn't, the program would
+stop with an error. These proofs begin with the berths and bookings once they've been read, and end
+with the plan before it's put into words.
+
+**That the moves are the fewest isn't proved,** apart from two steps:
+- A plan has a warning just when it has more moves than the search says are needed. That this number
+  isn't above the plan's moves is checked on every run.
+- Branch and bound only calls a plan the best when it has been through every branch. That it's right
+  to give each one up is only tested.
 
 **Only tested:**
-- That the moves are the fewest when there's no warning, that a warning's range is true, that
-  bookings are accepted in order, and that the reasons for refusals are true. These are compared
-  with a model that tries every arrangement, on small random marinas.
-- Reading the files and printing the plan. test/seasons.py checks the printed plans for whole
-  seasons against their files.
+- That the moves are the fewest when there's no warning, and that a warning's range is true.
+  - One model tries every arrangement, on random marinas of up to 5 berths and 9 nights.
+  - Another tries every choice of row, on up to 10 berths in rows of identical ones, and 60 nights.
+    The bound and the branching are also compared with it one at a time.
+  - test/fewest_moves.py plans seasons that are built around a known best plan, with up to 140
+    berths. It also plans 48-berth seasons forwards and backwards in time, and the two have to agree.
+- That a reason names all of the nights without room, and which dimensions a boat is too big in.
+- Reading the files and printing the plan. test/seasons.py checks every line that's printed for
+  whole seasons, of up to 500 berths or three years. It works out the notes, the moves, the refusals
+  and their reasons for itself.
