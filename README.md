@@ -82,7 +82,8 @@ with the plan before it's put into words.
   - Another tries every choice of row, on up to 10 berths in rows of identical ones, and 60 nights.
     The bound and the branching are also compared with it one at a time.
   - test/fewest_moves.py plans seasons that are built around a known best plan, with up to 140
-    berths. It also plans 48-berth seasons forwards and backwards in time, and the two have to agree.
+    berths. It also plans 48-berth seasons forwards and backwards in time, and neither plan may have
+    fewer moves than the other says are needed.
 - That a reason names all of the nights without room, and which dimensions a boat is too big in.
 - Reading the files and printing the plan. test/seasons.py checks every line that's printed for
   whole seasons, of up to 500 berths or three years. It works out the notes, the moves, the refusals

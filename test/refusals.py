@@ -62,7 +62,7 @@ def size_reasons(size, berths):
 
 
 def refusals(season):
-    """Serves the bookings first come, first served, and returns the reasons for each refused one."""
+    """Serves the bookings in order, and returns the reasons for each one that is refused."""
     fitting = functools.cache(lambda size: bits(fits(size, berth) for berth in season.berths))
     open_on = functools.cache(lambda night: bits(is_open(berth, night) for berth in season.berths))
     nights, refused = defaultdict(Night), {}
