@@ -41,6 +41,12 @@ test "reads a spreadsheet's file, with its own order of columns and some to spar
   ]
 }
 
+test "two spare columns may have the same heading" {
+  spare = each("Phone,Phone", "Notes,notes", " , ")
+  text = "berth,length,beam,draft,holder,{spare}\nV1,10,3.5,2,,a,b\nP1,12,4,2.25,Ada,c,d\n"
+  expect read_berths(text) == read_berths(two_berths)
+}
+
 test "a holder of only spaces is no holder" {
   spaces = each("  ", "\u{a0}")
   expect read_berths(berths_header + "V1,10,3,2,{spaces}\n")[0].holder is none
