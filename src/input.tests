@@ -1,3 +1,5 @@
+import random
+
 const berths_header = "berth,length,beam,draft,holder\n"
 const absences_header = "berth,leaves,returns\n"
 const bookings_header = "booking,boat,arrives,departs,length,beam,draft\n"
@@ -45,6 +47,42 @@ test "two spare columns may have the same heading" {
   spare = each("Phone,Phone", "Notes,notes", " , ")
   text = "berth,length,beam,draft,holder,{spare}\nV1,10,3.5,2,,a,b\nP1,12,4,2.25,Ada,c,d\n"
   expect read_berths(text) == read_berths(two_berths)
+}
+
+// Writes a file from its columns, each of which begins with its heading.
+fn file_of(columns: [List<Text>]) -> Text {
+  var writer = csv.Writer.for_programs(',')
+  for row in 0..columns[0].size { writer.write_row(columns.map(column => column[row])) }
+  writer.take_text()
+}
+
+// The columns of `two_berths`.
+const berth_columns: List<List<Text>> = [
+  ["berth", "V1", "P1"],
+  ["length", "10", "12"],
+  ["beam", "3.5", "4"],
+  ["draft", "2", "2.25"],
+  ["holder", "", "Ada"],
+]
+
+test "spare columns change nothing, whatever is in them" (texts: List<Text>, seed: u32) {
+  var rng = random.new(seed), columns = copy berth_columns
+  headings: List<Text> = ["", " ", "Notes", "notes", "holder's phone", "Length\n(feet)"]
+  for text in texts {
+    heading = if rng.chance(0.5) { "x{text}" } else { headings[rng.below(headings.size)] }
+    columns.push([heading, text, "9"])
+  }
+
+  rng.shuffle(edit columns)
+  expect read_berths(file_of(columns)) == read_berths(two_berths)
+}
+
+test "a column that's read can't be there twice, since either could be the right one" (seed: u32) {
+  var rng = random.new(seed), columns = copy berth_columns
+  heading = berth_columns[rng.below(berth_columns.size)][0]
+  columns.push([each(heading, " {heading.upper_ascii()}"), "9", "9"])
+  rng.shuffle(edit columns)
+  expect berths_mistake(file_of(columns)) == "two columns have the same name, on line 1"
 }
 
 test "a holder of only spaces is no holder" {
