@@ -33,21 +33,48 @@ fn mistake_on(line: Int, message: Str) -> Mistake {
   Mistake { message: "{message}, on line {line}" }
 }
 
-// Returns each row with its line number. Every column has to be there, even `holder`: if a
+// Returns the position of each of Row's columns. Every one has to be there, even `holder`: if a
 // misspelled heading passed for a missing one, the holders' berths would be lent all year.
+fn find_columns<Row: csv.Csv + Owned>(headings: [Text], line: Size) -> List<Size> {
+  names = headings.map(heading => heading.trim().lower_ascii())
+  csv.column_names<Row>().map(column => {
+    if names.count(name => name == column) > 1 {
+      fail csv.ParseError { line, kind: :duplicate_column }
+    }
+
+    names.find(column) else fail mistake_on(line, "there's no column called {column}")
+  })
+}
+
+// The library only decodes whole files, so this makes one from the row's own columns.
+fn decode_row<Row: csv.Csv + Owned>(cells: [Text], line: Size) -> Row {
+  var writer = csv.Writer.for_programs(',')
+  writer.write_header<Row>()
+  writer.write_row(cells)
+  var rows = csv.decode<Row>(writer.take_text(), ',', csv.RecordOptions {
+    trim_cells: true,
+  }) catch csv.RecordError(e) {
+    fail csv.RecordError { ..e, line }
+  }
+
+  rows.remove(0)
+}
+
+// Returns each row with its line number. The library's `named_reader` won't do, since it refuses a
+// heading that's repeated even among the columns that are ignored.
 fn read_rows<Row: csv.Csv + Owned>(text: Str) -> List<(Int, Row)> {
   var rows = List<(Int, Row)>()
   {
-    var reader = csv.named_reader(text, ',')
-    reader.rename_columns(name => name.trim().lower_ascii())
-    for column in csv.column_names<Row>() {
-      if not reader.names.has(column) { fail mistake_on(1, "there's no column called {column}") }
-    }
-
+    var reader = csv.reader(text, ',')
+    headings: List<Text> = if reader.next() { reader.row } else { [] }
+    columns = find_columns<Row>(headings, 1)
     while reader.next() {
+      line = reader.line
+      if reader.row.size != headings.size { fail csv.ParseError { line, kind: :wrong_cell_count } }
+
       // Spreadsheets write an empty row as a line of commas.
       if reader.row.all(cell => cell.is_blank()) { continue }
-      rows.push((reader.line, reader.decode<Row>(csv.RecordOptions { trim_cells: true })))
+      rows.push((line, decode_row<Row>(columns.map(column => reader.row[column]), line)))
     }
   } catch e {
     fail match e {
