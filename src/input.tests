@@ -85,6 +85,11 @@ test "a column that's read can't be there twice, since either could be the right
   expect berths_mistake(file_of(columns)) == "two columns have the same name, on line 1"
 }
 
+test "the headings may be below an empty row" {
+  expect berths_mistake(",,,,\n" + two_berths) == "none"
+  expect berths_mistake("\n\nberth,length\n") == "there's no column called beam, on line 3"
+}
+
 test "a holder of only spaces is no holder" {
   spaces = each("  ", "\u{a0}")
   expect read_berths(berths_header + "V1,10,3,2,{spaces}\n")[0].holder is none
