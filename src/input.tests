@@ -90,6 +90,29 @@ test "the headings may be below an empty row" {
   expect berths_mistake("\n\nberth,length\n") == "there's no column called beam, on line 3"
 }
 
+// Returns the file with empty rows before its lines, and the line number that each then has.
+fn with_empty_rows(lines: [Str], edit rng: random.Rng) -> (Text, List<Int>) {
+  empty_rows: List<Text> = ["", " ", ",,,,", ",", " , ,,,,,"]
+  var text = "", numbers = List<Int>()
+  for line in lines {
+    for _ in 0..rng.below(3) { text.add("{empty_rows[rng.below(empty_rows.size)]}\n") }
+    text.add("{line}\n")
+    numbers.push(text.count("\n"))
+  }
+
+  (text, numbers)
+}
+
+test "empty rows change nothing, apart from the line that a mistake is on" (seed: u32) {
+  var rng = random.new(seed)
+  (text, numbers) = with_empty_rows(two_berths.lines(), edit rng)
+  expect read_berths(text) == read_berths(two_berths)
+
+  (right, wrong, line) =
+    each(("beam", "width", 0), ("3.5", "wide", 1), ("3.5,", "", 1), ("P1", "V1", 2))
+  expect berths_mistake(text.replace(right, wrong)).ends_with(", on line {numbers[line]}")
+}
+
 test "a holder of only spaces is no holder" {
   spaces = each("  ", "\u{a0}")
   expect read_berths(berths_header + "V1,10,3,2,{spaces}\n")[0].holder is none
