@@ -19,7 +19,8 @@ or an option, and 3 if the plan couldn't be written.
 
 ## The files
 They're CSV in UTF-8, with commas and a row of headings. Columns may come in any order, and others
-are ignored. Dates look like 2027-07-01. Sizes are decimals with up to three places, in any one unit.
+are ignored, as are empty rows. Dates look like 2027-07-01. Sizes are decimals with up to three
+places, in any one unit.
 
 | File | Columns | |
 |-|-|-|

@@ -60,20 +60,26 @@ fn decode_row<Row: csv.Csv + Owned>(cells: [Text], line: Size) -> Row {
   rows.remove(0)
 }
 
+// Moves on to the next row that isn't empty. Spreadsheets write an empty one as a line of commas.
+fn next_row(edit reader: csv.Reader) -> Bool {
+  while reader.next() {
+    if not reader.row.all(cell => cell.is_blank()) { return true }
+  }
+
+  false
+}
+
 // Returns each row with its line number. The library's `named_reader` won't do, since it refuses a
 // heading that's repeated even among the columns that are ignored.
 fn read_rows<Row: csv.Csv + Owned>(text: Str) -> List<(Int, Row)> {
   var rows = List<(Int, Row)>()
   {
     var reader = csv.reader(text, ',')
-    headings: List<Text> = if reader.next() { reader.row } else { [] }
-    columns = find_columns<Row>(headings, 1)
-    while reader.next() {
+    headings: List<Text> = if next_row(edit reader) { reader.row } else { [] }
+    columns = find_columns<Row>(headings, reader.line)
+    while next_row(edit reader) {
       line = reader.line
       if reader.row.size != headings.size { fail csv.ParseError { line, kind: :wrong_cell_count } }
-
-      // Spreadsheets write an empty row as a line of commas.
-      if reader.row.all(cell => cell.is_blank()) { continue }
       rows.push((line, decode_row<Row>(columns.map(column => reader.row[column]), line)))
     }
   } catch e {
