@@ -131,6 +131,12 @@ test "names are compared without regard to case or to spaces at either end, in a
   expect berths[0].holder?.absences == [Nights { start: 2, end: 5 }]
 }
 
+test "a character that can't be seen doesn't make a second berth, or a holder" {
+  twin = each("A 1\u{200e}", "\u{feff}A 1", "A\u{a0}1")
+  expect berths_mistake(berths_header + "A 1,10,3,2,\n{twin},10,3,2,\n").contains("listed twice")
+  expect read_berths(berths_header + "V1,10,3,2,\u{200b}\n")[0].holder is none
+}
+
 test "mistakes in the berths" {
   expect berths_mistake("") == "there's no column called berth, on line 1"
   expect berths_mistake("berth,length,beam,draft,owner\nP1,9,3,2,Ada\n")
