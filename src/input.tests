@@ -137,6 +137,56 @@ test "a character that can't be seen doesn't make a second berth, or a holder" {
   expect read_berths(berths_header + "V1,10,3,2,\u{200b}\n")[0].holder is none
 }
 
+// Draws a character that has one of Unicode's properties.
+fn char_with(property: Str, edit rng: random.Rng) -> Char {
+  ranges = unicode.property_ranges(property) else panic("Unicode has that property")
+  at = 2 * rng.below(ranges.size / 2)
+  Char.of(u32(rng.between(ranges[at], ranges[at + 1]))) else panic("it's a character")
+}
+
+// Returns a quoted cell that reads as `text` does, with invisible characters anywhere in it, and
+// any kinds of space at its ends and between its words.
+fn disguised(text: Str, edit rng: random.Rng) -> Text {
+  var cell = ""
+  for c in " {text} ".chars {
+    if c == ' ' {
+      for _ in 0..rng.between(1, 2) { cell.push_char(char_with("White_Space", edit rng)) }
+    } else {
+      cell.push_char(c)
+    }
+
+    if rng.chance(0.3) {
+      cell.push_char(char_with("Default_Ignorable_Code_Point", edit rng))
+    }
+  }
+
+  "\"{cell}\""
+}
+
+test "names that read the same are one berth, or one booking" (seed: u32) {
+  var rng = random.new(seed)
+  (name, same) = (disguised("Quay 1", edit rng), disguised("Quay 1", edit rng))
+  berth_rows = berths_header + "{name},10,3,2,Ada\n"
+  expect berths_mistake(berth_rows + "{same},9,3,2,\n").contains("is listed twice")
+
+  stay = "Tern,2027-07-01,2027-07-02,9,3,1\n"
+  expect bookings_mistake("{name},{stay}{same},{stay}").contains("is listed twice")
+
+  // Names that read differently stay apart, and the absence finds the right one.
+  other = disguised(each("Quay 2", "Quay1", "Qua y 1", "Quäy 1"), edit rng)
+  var berths = read_berths(berth_rows + "{other},9,3,2,Ben\n")
+  read_absences(absences_header + "{same},1970-01-03,1970-01-06\n", edit berths)
+  expect berths[0].holder?.absences == [Nights { start: 2, end: 5 }]
+}
+
+test "a cell that looks blank is blank, and a heading is what it reads as" (seed: u32) {
+  var rng = random.new(seed)
+  (blank, holder) = (disguised("", edit rng), disguised("Holder", edit rng))
+  text = "berth,length,beam,draft,{holder}\nV1,10,3.5,2,{blank}\n{blank},,,,\nP1,12,4,2.25,Ada\n"
+  expect read_berths(text) == read_berths(two_berths)
+  expect berths_mistake(berths_header + "{blank},9,3,2,\n") == "berth: can't be blank, on line 2"
+}
+
 test "mistakes in the berths" {
   expect berths_mistake("") == "there's no column called berth, on line 1"
   expect berths_mistake("berth,length,beam,draft,owner\nP1,9,3,2,Ada\n")
