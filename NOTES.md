@@ -19,8 +19,10 @@
 6. No plan for the accepted bookings has fewer moves, or else the plan warns that there may be one.
 
 ## Other rules
-- Names of berths, and references of bookings, are compared without regard to case or to spaces at
-  either end.
+- Names of berths, references of bookings and headings are compared without regard to case, to
+  invisible characters or to spaces at either end. Any run of spaces between words counts as one.
+- A cell with only spaces and invisible characters is blank. Anything else under `holder`, even "-"
+  or "none", is a holder's name.
 - Each booking is a stay of its own. If one boat has two bookings back to back, it may get two
   berths, and that isn't counted as a move. To extend a stay, change its departure date.
 - The first mistake in a file stops the run, and no plan is printed.

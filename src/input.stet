@@ -6,7 +6,20 @@ import ./marina { Berth, Booking, Dimensions, Holder, Measure, Nights }
 
 pub data Mistake { message: Text }
 
-type Name = Text where not unicode.trim(it).is_empty(), "can't be blank"
+// Names, headings and blank cells go by how they read. Pasted text often has a no-break space or an
+// invisible character, and a berth that passed for two would be given two boats.
+fn key_of(cell: Str) -> Text {
+  var seen = ""
+  for c in cell.chars {
+    if not unicode.is_default_ignorable(c) { seen.push_char(c) }
+  }
+
+  unicode.name_key(unicode.words(seen).join(" "))
+}
+
+fn looks_blank(cell: Str) -> Bool { key_of(cell).is_empty() }
+
+type Name = Text where not looks_blank(it), "can't be blank"
 
 data BerthRow { berth: Name, length: Measure, beam: Measure, draft: Measure, holder: Text? }
 BerthRow is csv.Csv
@@ -36,7 +49,7 @@ fn mistake_on(line: Int, message: Str) -> Mistake {
 // Returns the position of each of Row's columns. Every one has to be there, even `holder`: if a
 // misspelled heading passed for a missing one, the holders' berths would be lent all year.
 fn find_columns<Row: csv.Csv + Owned>(headings: [Text], line: Size) -> List<Size> {
-  names = headings.map(heading => heading.trim().lower_ascii())
+  names = headings.map(heading => key_of(heading))
   csv.column_names<Row>().map(column => {
     if names.count(name => name == column) > 1 {
       fail csv.ParseError { line, kind: :duplicate_column }
@@ -63,7 +76,7 @@ fn decode_row<Row: csv.Csv + Owned>(cells: [Text], line: Size) -> Row {
 // Moves on to the next row that isn't empty. Spreadsheets write an empty one as a line of commas.
 fn next_row(edit reader: csv.Reader) -> Bool {
   while reader.next() {
-    if not reader.row.all(cell => cell.is_blank()) { return true }
+    if not reader.row.all(cell => looks_blank(cell)) { return true }
   }
 
   false
@@ -97,16 +110,15 @@ fn nights_between(first_day: time.Date, last_day: time.Date) -> Nights {
   Nights { start: first_day.day_number(), end: last_day.day_number() }
 }
 
-// The CSV library only trims ASCII spaces, and a spreadsheet may leave a no-break one in a cell.
 fn holder_named(cell: Text?) -> Holder? {
   name = try cell
-  if unicode.trim(name).is_empty() { none } else { Holder(name) }
+  if looks_blank(name) { none } else { Holder(name) }
 }
 
 pub fn read_berths(text: Str) -> List<Berth> {
   var berths = List<Berth>(), names = Set<Text>()
   for (line, row) in read_rows<BerthRow>(text) {
-    if not names.add(unicode.name_key(row.berth)) {
+    if not names.add(key_of(row.berth)) {
       fail mistake_on(line, "berth {row.berth} is listed twice")
     }
 
@@ -123,10 +135,10 @@ pub fn read_berths(text: Str) -> List<Berth> {
 // Adds each absence to the holder of its berth.
 pub fn read_absences(text: Str, edit berths: [Berth]) {
   var positions = Map<Text, Size>()
-  for position, berth in berths { positions[unicode.name_key(berth.name)] = position }
+  for position, berth in berths { positions[key_of(berth.name)] = position }
 
   for (line, row) in read_rows<AbsenceRow>(text) {
-    position = positions.get(unicode.name_key(row.berth))
+    position = positions.get(key_of(row.berth))
       else fail mistake_on(line, "there's no berth called {row.berth}")
     edit holder =
       berths[position].holder else fail mistake_on(line, "berth {row.berth} has no holder")
@@ -143,7 +155,7 @@ pub fn read_absences(text: Str, edit berths: [Berth]) {
 pub fn read_bookings(text: Str) -> List<Booking> {
   var bookings = List<Booking>(), references = Set<Text>()
   for (line, row) in read_rows<BookingRow>(text) {
-    if not references.add(unicode.name_key(row.booking)) {
+    if not references.add(key_of(row.booking)) {
       fail mistake_on(line, "booking {row.booking} is listed twice")
     }
 
