@@ -85,6 +85,11 @@ test "a column that's read can't be there twice, since either could be the right
   expect berths_mistake(file_of(columns)) == "two columns have the same name, on line 1"
 }
 
+test "a row with only a spare cell filled in is a mistake" {
+  expect berths_mistake("berth,length,beam,draft,holder,notes\n,,,,,North pontoon\n")
+    == "berth: can't be blank, on line 2"
+}
+
 test "the headings may be below an empty row" {
   expect berths_mistake(",,,,\n" + two_berths) == "none"
   expect berths_mistake("\n\nberth,length\n") == "there's no column called beam, on line 3"
