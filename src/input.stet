@@ -59,18 +59,18 @@ fn find_columns<Row: csv.Csv + Owned>(headings: [Text], line: Size) -> List<Size
   })
 }
 
-// The library only decodes whole files, so this makes one from the row's own columns.
+// The library only decodes what it has read itself, so this makes a file of the one row.
 fn decode_row<Row: csv.Csv + Owned>(cells: [Text], line: Size) -> Row {
   var writer = csv.Writer.for_programs(',')
   writer.write_header<Row>()
   writer.write_row(cells)
-  var rows = csv.decode<Row>(writer.take_text(), ',', csv.RecordOptions {
-    trim_cells: true,
-  }) catch csv.RecordError(e) {
+  file = writer.take_text()
+
+  var reader = csv.named_reader(file, ',')
+  if not reader.next() { panic("a row was written") }
+  reader.decode<Row>(csv.RecordOptions { trim_cells: true }) catch e {
     fail csv.RecordError { ..e, line }
   }
-
-  rows.remove(0)
 }
 
 // Moves on to the next row that isn't empty. Spreadsheets write an empty one as a line of commas.
