@@ -105,6 +105,15 @@ test "a bad file or option gives exit code 2, and no plan" with scenarios {
   })
 }
 
+test "a second file of absences is refused, and doesn't hide the first" with scenarios {
+  with_tool(() => {
+    write_file("more", "berth,leaves,returns\nP2,2027-08-01,2027-08-03\n")
+    run = run_command("berths bookings --absences absences --absences more")
+    expect run.exit_code == 2 and run.stdout == ""
+    expect run.stderr.contains("--absences was given twice")
+  })
+}
+
 test "a reader that goes away ends the tool with 141" with scenarios {
   with_tool(() => {
     process = start_command("berths bookings")
