@@ -26,5 +26,6 @@
 - Each booking is a stay of its own. If one boat has two bookings back to back, it may get two
   berths, and that isn't counted as a move. To extend a stay, change its departure date.
 - The first mistake in a file stops the run, and no plan is printed.
+- An option can't be given twice, so all the absences have to be in one file.
 - The warning about a search that was cut short also goes to standard error, unless the plan is
   going to a terminal.

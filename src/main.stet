@@ -45,7 +45,10 @@ fn report_error(exit_code: u8, message: Str) -> u8 {
 }
 
 fn main() -> u8 {
-  options = cli.read<Options>("berth-planner") catch e { return cli.report(e) }
+  options = cli.read<Options>("berth-planner", reject_repeats: true) catch e {
+    return cli.report(e)
+  }
+
   marina = read_marina(options) catch e { return report_error(2, e.message) }
   answer = planner.solve(marina, options.effort * search.work_per_second)
   io.with_stdout(add => report.write(answer, add)) catch e {
