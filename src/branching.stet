@@ -42,6 +42,7 @@ fn explore(
   edit progress: Progress,
 ) -> Decision? {
   claim if result is some(decision) { decision.is_inside }
+  claim progress.moves_needed == old progress.moves_needed
 
   var changes = relaxation.routes.map(route => List.filled(route.size, 0))
   var previous = copy relaxation.routes, best = count_moves(progress.routes)
@@ -109,6 +110,9 @@ pub fn search(
   branch_count: Int,
   edit progress: Progress,
 ) {
+  // A search that's cut short says nothing new about how many moves are needed.
+  claim if finish never called { progress.moves_needed == old progress.moves_needed }
+
   var path = List<Decision>()
   spec var done_with = List<List<Decision>>()
   for _ in 0..branch_count {
