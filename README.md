@@ -15,7 +15,7 @@ has visitors, then the moves, the refusals and a summary:
       V2  Skua (103)  MOVES from P1
 
 The exit code is 0 if a plan was printed, even with refusals or a warning, 2 for a mistake in a file
-or an option, and 3 if the plan couldn't be written.
+or an option, and 3 if the plan couldn't be written (141 if its reader, such as `head`, went away).
 
 ## The files
 They're CSV in UTF-8, with commas and a row of headings. Columns may come in any order, and others
@@ -32,7 +32,8 @@ places, in any one unit.
 **First come, first served,** in the order of the bookings file. A booking is accepted if there's
 any way to berth it for its whole stay along with those accepted above it, even if boats must move.
 So a booking that's added at the end never costs another its place, though it may change its berth.
-Each run plans afresh, and doesn't know where boats are already lying.
+Each run plans afresh, and doesn't know where boats are already lying. In mid-season a new plan may
+put most of them in other berths, and won't list those as moves.
 
 **Then the fewest moves.** Annealing looks for a good plan, a lower bound shows how many moves can't
 be avoided, and branch and bound closes any gap. If the search is cut short before they meet, the
@@ -69,7 +70,9 @@ and effort give the same plan, and the seconds are rough. On made-up seasons, at
 
 That the planner always finds a plan that passes is only tested. If it didn't, the program would
 stop with an error. These proofs begin with the berths and bookings once they've been read, and end
-with the plan before it's put into words.
+with the plan before it's put into words. They take each row of the berths file for a different
+berth. Refusing one that's listed twice is only tested, and letters from two alphabets that look
+alike, such as a Latin and a Cyrillic B, still make two berths.
 
 **That the moves are the fewest isn't proved,** apart from two steps:
 - A plan has a warning just when it has more moves than the search says are needed. That this number
