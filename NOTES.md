@@ -1,37 +1,47 @@
 # Notes
 
 ## Open questions
-- **Should a new run keep boats where they're already lying?** SPEC.md doesn't speak of planning
-  again in mid-season. Today each run starts afresh, so one more booking can give most boats other
-  berths, and none of that is listed as a move. The alternative is to read where the boats lie now.
-- **Are one boat's two bookings back to back one stay?** Today they aren't, so the boat may have to
-  change berths between them, even needlessly, in a plan with "0 moves". Two bookings that overlap
-  get two berths. Joining them needs a way to tell boats apart, since names can repeat.
-- **Should a late booking be accepted if it makes earlier visitors move?** SPEC.md asks for the
-  fewest moves for the bookings that are accepted, and doesn't weigh a move against a refusal. Today
-  a booking is accepted whenever there's room, however many moves that takes, even if its own boat
-  has to move every night. The alternative is a limit on the moves that one booking may add.
-- **May a visitor stay on when a holder returns and leaves again on the same day?** Today two
-  absences from one berth that overlap or touch are refused as a mistake in the file, since joining
-  them could leave a visitor in the berth when its holder comes back.
+- **Which nights should the reason name when a booking with promised nights gets none?** Today it
+  names all that have no room, as for a new booking, and judges those of an extension at the
+  extension's place in the order. The alternative is to name only the promised ones.
+- **Does a late boat "arrive"?** If it was due before today and had no berth last night, but the
+  previous plan berths it tonight, it keeps its promised nights. Today none of them is marked
+  "arrives", since that note goes by the bookings file. The alternative is to mark tonight.
 
 ## Rules that must always hold
 1. A boat is never put in a berth that's too short, too narrow or too shallow for it.
 2. No berth takes two boats on one night.
 3. A holder's berth is lent only while they've said that they're away, and it's empty for the night
    of their return.
-4. Every booking is answered: it has exactly one berth on each night of its stay, or it has none at
-   all and a true reason.
-5. Nobody is turned away for a later booking, or when moving other visitors would have made room.
-6. No plan for the accepted bookings has fewer moves, or else the plan warns that there may be one.
+4. Every booking that's planned is answered: it has exactly one berth on each night of its stay, or
+   it has none at all and a true reason. Only a boat that's in port or has promised nights may be
+   cut short instead, at its first night without room, and with a true reason for that night.
+5. Nobody is turned away or cut short for a booking that's later in the order, or when moving other
+   visitors would have made room. The order is the promised nights of boats in port, other promised
+   nights, and then extensions and new bookings, and it goes by the bookings file within each.
+6. No plan for the accepted nights has fewer moves, or else the plan warns that there may be one.
+7. A promised night is never lost to a new booking or an extension.
+8. Planning again never rewrites a night before today, and every change of berth for a boat in port
+   counts as a move.
+9. Rules 1 to 3 hold from today on, whatever the previous plan says.
+10. No booking's promised berths are changed if it could simply have them back without more moves.
+    A previous plan that's still safe and covers the same nights is kept, unless one with fewer
+    moves is found.
+11. A run that fails leaves the `--save` file as it was.
 
 ## Other rules
 - Names of berths, references of bookings and headings are compared without regard to case, to
   invisible characters or to spaces at either end. Any run of spaces between words counts as one.
 - A cell with only spaces and invisible characters is blank. Anything else under `holder`, even "-"
   or "none", is a holder's name.
-- Each booking is a stay of its own. To extend a stay, change its departure date.
+- Each booking is a stay of its own. That goes for one boat's two bookings too, so a change of
+  berth between them isn't a move. To extend a stay, change its departure date.
+- A booking is accepted however many moves it takes.
 - The first mistake in a file stops the run, and no plan is printed.
 - An option can't be given twice, so all the absences have to be in one file.
 - The warning about a search that was cut short also goes to standard error, unless the plan is
   going to a terminal.
+- `--save` is refused, with exit code 2, if it names the berths, bookings or absences file.
+- Nothing is saved unless the whole plan was printed, so `| head` can stop a save.
+- A new booking that was due before today is given that reason alone, even if it fits no berth.
+- Rows of a previous plan that follow on in one berth are saved as one.
