@@ -4,9 +4,10 @@ import io
 import system
 import ./input
 import ./marina { Marina }
-import ./planner
+import ./planner { Answer }
 import ./report
 import ./search
+import ./spells
 
 // Plans visitors' berths, night by night, with as few moves as possible.
 data Options {
@@ -15,13 +16,15 @@ data Options {
   bookings: cli.File,
   absences: cli.File?,          // CSV with the columns berth, leaves and returns
   effort: search.Seconds = 10,  // roughly the most seconds to spend looking for fewer moves
+  save: cli.File?,              // also write the plan to this file, as CSV
 }
 
 Options is cli.Cli {
   berths as "BERTHS",
   bookings as "BOOKINGS",
   absences as "--absences FILE",
-  effort as "--effort SECONDS"
+  effort as "--effort SECONDS",
+  save as "--save FILE"
 }
 
 data BadInput { message: Text }
@@ -40,6 +43,45 @@ fn read_marina(options: Options) -> Marina {
   Marina { berths, bookings: read_file(options.bookings, input.read_bookings) }
 }
 
+// A path that can't be looked at is left to fail when it's saved.
+fn would_save_over_input(options: Options) -> Bool {
+  target = options.save else return false
+  inputs: [cli.File?; 3] = [options.berths, options.bookings, options.absences]
+  inputs.any(given => {
+    given is some(file) and (io.is_same_file(file.path(), target.path()) catch _ { false })
+  })
+}
+
+data LostOutput { cause: io.Error }
+
+// The plan is printed in the middle of the save. So nothing is printed if the file can't be begun,
+// and the file is only replaced once all of the plan is out.
+fn print_and_save(answer: Answer, file: cli.File) -> u8 {
+  io.save_with(file.path(), add => {
+    add(spells.csv_text(spells.to_save(answer.plan)))
+
+    // With a closed pipe, `with_stdout` would end the program and leave the unfinished file behind.
+    report.write(answer, bytes => io.write_stdout(bytes)) catch e { fail LostOutput { cause: e } }
+  }) catch e {
+    return match e {
+      LostOutput(lost) if lost.cause.reason is :closed => 141
+      LostOutput(lost) => report_lost_output(lost.cause)
+      io.Error(cause) => report_error(3, "the plan wasn't saved: {cause.unquoted()}")
+    }
+  }
+
+  0
+}
+
+fn print(answer: Answer) -> u8 {
+  io.with_stdout(add => report.write(answer, add)) catch e { return report_lost_output(e) }
+  0
+}
+
+fn report_lost_output(cause: io.Error) -> u8 {
+  report_error(3, "the plan is incomplete: {cause.text()}")
+}
+
 fn report_error(exit_code: u8, message: Str) -> u8 {
   io.report(exit_code, "berth-planner: {system.unquoted_line(message)}")
 }
@@ -49,11 +91,14 @@ fn main() -> u8 {
     return cli.report(e)
   }
 
+  if would_save_over_input(options) {
+    return report_error(2, "--save names the berths, bookings or absences file")
+  }
+
   marina = read_marina(options) catch e { return report_error(2, e.message) }
   answer = planner.solve(marina, options.effort * search.work_per_second)
-  io.with_stdout(add => report.write(answer, add)) catch e {
-    return report_error(3, "the plan is incomplete: {e.text()}")
-  }
+  exit_code = if options.save is some(file) { print_and_save(answer, file) } else { print(answer) }
+  if exit_code != 0 { return exit_code }
 
   // The plan ends with this too, but it may have gone to a file.
   if report.warning(answer) is some(text) and not Terminal.is_terminal(:output) {

@@ -1,5 +1,7 @@
 // These tests run the real main on a simulated machine.
-import server/scenarios { CommandResult, run_command, start_command, write_file }
+import server/scenarios {
+  CommandResult, check_all_or_nothing, run_command, start_command, write_file,
+}
 
 const example_berths: [u8] = embed "../example/berths.csv"
 const example_bookings: [u8] = embed "../example/bookings.csv"
@@ -145,5 +147,57 @@ test "on a terminal, the warning is shown just once" with scenarios {
     process = start_command("berths bookings --absences absences --effort 0", has_terminal: true)
     expect process.wait_for_exit(1m) == 0
     expect process.terminal_output().count("the search was cut short") == 1
+  })
+}
+
+test "--save also writes a row for each spell in a berth, in order of date" with scenarios {
+  with_tool(() => {
+    run = run_command("berths bookings --absences absences --save plan")
+    expect run.exit_code == 0 and run.stdout.bytes == example_plan
+    expect scenarios.read_file("plan") == """
+      booking,berth,from,to
+      101,V1,2027-07-01,2027-07-04
+      102,V2,2027-07-01,2027-07-03
+      103,P1,2027-07-02,2027-07-03
+      103,V2,2027-07-03,2027-07-05
+
+      """
+  })
+}
+
+test "a plan that can't be saved gives exit code 3, and isn't printed" with scenarios {
+  with_tool(() => {
+    expect run_command("berths bookings --save nowhere/plan") == CommandResult {
+      exit_code: 3,
+      stderr: "berth-planner: the plan wasn't saved: nowhere/plan: no such file or folder\n",
+    }
+  })
+}
+
+test "a run that fails leaves the saved plan as it was" with scenarios {
+  with_tool(() => {
+    write_file("plan", "old")
+    expect run_command("berths absences --save plan").exit_code == 2
+
+    process = start_command("berths bookings --save plan")
+    process.close_output()
+    expect process.wait_for_exit(1m) == 141
+    expect scenarios.read_file("plan") == "old"
+  })
+}
+
+test "a crash or a failing disk leaves the old plan or the new one" with scenarios {
+  with_tool(() => {
+    write_file("plan", "old")
+    check_all_or_nothing("berths bookings --save plan")
+  })
+}
+
+test "the plan isn't saved over the berths, the bookings or the absences" with scenarios {
+  with_tool(() => {
+    name = each("berths", "bookings", "absences")
+    before = scenarios.read_file_bytes(name)
+    run = run_command("berths bookings --absences absences --save ./{name}")
+    expect run.exit_code == 2 and run.stdout == "" and scenarios.read_file_bytes(name) == before
   })
 }

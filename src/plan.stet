@@ -17,7 +17,7 @@ pub type Refusal =
 // A placed booking's stays are in order of date, with a move between each and the next.
 pub type Outcome = placed(List<Stay>) | refused(Refusal)
 
-fn Outcome.stays(self) -> [Stay] {
+pub fn Outcome.stays(self) -> [Stay] {
   if self is :placed(stays) { stays } else { [] }
 }
 

@@ -17,4 +17,14 @@ if [ -w /dev/full ]; then
   "$PROGRAM" "$example/berths.csv" "$example/bookings.csv" > /dev/full 2> error || code=$?
   test "$code" = 3
   grep -q 'the plan is incomplete' error
+
+  # Nor may it replace the saved plan, or leave anything beside it.
+  mkdir kept
+  echo old > kept/plan.csv
+  code=0
+  "$PROGRAM" "$example/berths.csv" "$example/bookings.csv" --save kept/plan.csv \
+    > /dev/full 2> error || code=$?
+  test "$code" = 3
+  test "$(cat kept/plan.csv)" = old
+  test "$(ls -A kept)" = plan.csv
 fi
