@@ -1,8 +1,9 @@
-// Reads the harbormaster's three CSV files.
+// Reads the harbormaster's CSV files.
 import csv
 import time
 import unicode
-import ./marina { Berth, Booking, Dimensions, Holder, Measure, Nights }
+import ./marina { Berth, Booking, Dimensions, Holder, Marina, Measure, Nights }
+import ./spells { Spell }
 
 pub data Mistake { message: Text }
 
@@ -40,6 +41,11 @@ data BookingRow {
 } where arrives < departs, "the departure has to be after the day of arrival"
 
 BookingRow is csv.Csv
+
+data SpellRow { booking: Name, berth: Name, from: time.Date, to: time.Date }
+  where from < to, "the day of leaving has to be after the first night"
+
+SpellRow is csv.Csv
 
 // This is worded as the CSV library words its own failures.
 fn mistake_on(line: Int, message: Str) -> Mistake {
@@ -168,4 +174,34 @@ pub fn read_bookings(text: Str) -> List<Booking> {
   }
 
   bookings
+}
+
+// Gives all the ways to write a name one spelling, which is the first that was seen.
+fn respell(name: Text, edit spellings: Map<Text, Text>) -> Text {
+  spellings.get_or_insert(key_of(name), name)
+}
+
+// Reads a previous plan, which needn't keep the marina's rules. Its names come back as the marina
+// spells them, or for those that are gone as the file first does, so they can be compared exactly.
+pub fn read_spells(text: Str, marina: Marina) -> List<Spell> {
+  var berths = Map.of(marina.berths, berth => (key_of(berth.name), berth.name))
+  var references = Map.of(marina.bookings, each => (key_of(each.reference), each.reference))
+  var spells = List<Spell>(), berthed = Map<Text, List<Nights>>()
+  for (line, row) in read_rows<SpellRow>(text) {
+    spell = Spell {
+      booking: respell(row.booking, edit references),
+      berth: respell(row.berth, edit berths),
+      nights: nights_between(row.from, row.to),
+    }
+
+    edit earlier = berthed.get_or_insert(spell.booking, [])
+    if earlier.any(nights => nights.overlaps(spell.nights)) {
+      fail mistake_on(line, "two rows for booking {row.booking} overlap")
+    }
+
+    earlier.push(spell.nights)
+    spells.push(spell)
+  }
+
+  spells
 }
