@@ -1,12 +1,16 @@
 // Short ways to write a marina in a test. Nights are numbered from 0.
 import random
-import ./marina { Berth, Booking, Dimensions, Holder, Marina, Measure, Nights }
+import ./marina { Berth, Booking, Dimensions, Holder, Marina, Measure, Nights, Stay }
 
 pub fn dimensions(length: Measure, beam: Measure = 3, draft: Measure = 2) -> Dimensions {
   Dimensions { length, beam, draft }
 }
 
 pub fn nights(start: Int, end: Int) -> Nights { Nights { start, end } }
+
+pub fn stay(berth: Size, start: Int, end: Int) -> Stay {
+  Stay { berth, nights: nights(start, end) }
+}
 
 pub fn visitor_berth(limits: Dimensions) -> Berth { Berth { name: "berth", limits } }
 

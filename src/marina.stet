@@ -57,7 +57,60 @@ pub fn Berth.is_open(self, nights: Nights) -> Bool {
   holder.absences.any(absence => absence.includes(nights))
 }
 
-pub data Booking { reference: Text, boat: Text, nights: Nights, dimensions: Dimensions }
+// Some of a booking's nights, all in one berth.
+pub data Stay { berth: Size, nights: Nights }
+
+pub fn berth_during(stays: [Stay], night: Int) -> Size? {
+  stays[try stays.find_where(stay => stay.nights.has(night))].berth
+}
+
+// The fields with defaults are only set when planning again, and `nights` is then from today on.
+pub data Booking {
+  reference: Text,
+  boat: Text,
+  nights: Nights,
+  dimensions: Dimensions,
+  due_since: Night? = none,   // its day of arrival, if that's before today
+  last_berth: Size? = none,   // where it lay last night, if it's in port
+  previous: List<Stay> = [],  // its stays in the previous plan that have any of its nights
+  promised_count: Size = 0,   // how many of its nights are promised, starting with the first
+}
+
+pub fn Booking.arrival(self) -> Night { @due_since else @nights.start }
+
+pub fn Booking.is_new(self) -> Bool { @promised_count == 0 and @last_berth is none }
+
+pub fn Booking.is_overdue(self) -> Bool { @is_new() and @due_since is not none }
+
+// Room goes to nights in this order, and by the order of the bookings within each step.
+pub type Step =
+  | in_port     // promised nights of boats in port
+  | promised    // other promised nights
+  | unpromised  // extensions and new bookings
+
+pub fn Booking.step_on(self, night: Night) -> Step {
+  if night >= @nights.start + @promised_count {
+    :unpromised
+  } else if @last_berth is none {
+    :promised
+  } else {
+    :in_port
+  }
+}
 
 // The bookings are in order of priority. Other modules refer to berths and bookings by position.
-pub data Marina { berths: List<Berth>, bookings: List<Booking> }
+pub data Marina {
+  berths: List<Berth>,
+  bookings: List<Booking>,
+  today: Night? = none,  // when planning again
+  // The names of berths that only the previous plan has. Their positions follow on from `berths`.
+  former_berths: List<Text> = [],
+}
+
+pub fn Marina.berth_name(self, position: Size) -> Str {
+  if @berths.get(position) is some(berth) {
+    berth.name
+  } else {
+    @former_berths[position - @berths.size]
+  }
+}

@@ -2,11 +2,8 @@
 // is `Plan.checked`, so a mistake in the search can't reach the harbormaster as an unsafe plan.
 part proofs/plan
 
-import ./marina { Berth, Booking, Marina, Nights }
+import ./marina { Berth, Booking, Marina, Nights, Stay }
 import ./reasons { Draft }
-
-// Some of a booking's nights, all in one berth.
-pub data Stay { berth: Size, nights: Nights }
 
 pub type Refusal =
   | too_big  // It fits no berth at all.

@@ -1,7 +1,7 @@
 // Makes the plan: decides which bookings to accept, and then where they lie.
 import ./admission
-import ./marina { Marina }
-import ./plan { Outcome, Plan, Stay }
+import ./marina { Marina, Stay }
+import ./plan { Outcome, Plan }
 import ./puzzle { Route, split }
 import ./search
 import ./timeline { Timeline }

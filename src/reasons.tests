@@ -2,9 +2,8 @@ import random
 import ./examples {
   booking, dimensions, held_berth, last_night, nights, small_marina, visitor_berth,
 }
-import ./marina { Measure }
+import ./marina { Measure, Stay }
 import ./model
-import ./plan { Stay }
 
 // Whether the reason passes for a boat of this length, which asks for nights 0 to 5.
 fn passes_alone(length: Measure, refusal: Refusal) -> Bool {

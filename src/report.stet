@@ -2,8 +2,8 @@
 import printf
 import time
 import unicode
-import ./marina { Berth, Booking, Dimensions, Measure, Night, Nights }
-import ./plan { Plan, Refusal, Stay }
+import ./marina { Berth, Booking, Dimensions, Measure, Night, Nights, Stay }
+import ./plan { Plan, Refusal }
 import ./planner { Answer }
 
 const weekdays: List<Text> = ["Mon", "Tue", "Wed", "Thu", "Fri", "Sat", "Sun"]
