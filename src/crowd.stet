@@ -3,17 +3,14 @@
 // boats have one berth too few, however they're arranged.
 part of reasons
 
-// One period of a plan. The check tests what it reads from `nights` and `occupants`, so a mistake
-// in them could make it reject a true reason, but not pass a false one.
+// One period of a plan, as it looks to the bookings at one step of the order. The check tests what
+// it reads from `step`, `nights` and `occupants`, so a mistake in them could make it reject a true
+// reason, but not pass a false one.
 data Crowd {
+  step: Step,
   nights: Nights,
   occupants: List<Size?>,  // for each berth, the booking that has it on the first night
   spare: List<Size>,       // the open berths that haven't been shown to be needed
-}
-
-fn berth_on(outcome: Outcome, night: Int) -> Size? {
-  :placed(stays) = outcome else return none
-  stays[try stays.find_where(stay => stay.nights.has(night))].berth
 }
 
 spec fn fits_none(boat: Int, spare: [Size], draft: Draft) -> Bool {
@@ -23,12 +20,20 @@ spec fn fits_none(boat: Int, spare: [Size], draft: Draft) -> Bool {
   }
 }
 
-// The boat is staying on all of the nights, and has the berth on the first.
+// The boat has a berth on all of the nights, and has this one on the first.
 spec fn is_occupant(boat: Int, berth: Int, nights: Nights, draft: Draft) -> Bool {
   draft.marina.bookings.get(boat) is some(booking)
-    and booking.nights.includes(nights)
     and draft.outcomes.get(boat) is some(outcome)
-    and berth_on(outcome, nights.start) == berth
+    and booking.nights.start <= nights.start
+    and nights.end <= outcome.leaving_day(booking)
+    and berth_during(outcome.stays(), nights.start) == berth
+}
+
+// Even on the last of the nights, the boat comes before the booking at `index` in this step.
+spec fn is_ahead(boat: Int, index: Int, step: Step, nights: Nights, draft: Draft) -> Bool {
+  booking = draft.marina.bookings.get(boat) else return false
+  rank(booking, nights.end - 1) < Int(step)
+    or (rank(booking, nights.end - 1) == Int(step) and boat < index)
 }
 
 // The berth is open, and isn't spare.
@@ -44,14 +49,14 @@ spec fn is_packed(crowd: Crowd, index: Int, waiting: [Size], draft: Draft) -> Bo
   every berth in 0..draft.marina.berths.size {
     if is_needed(berth, crowd, draft.marina.berths) {
       crowd.occupants.get(berth) is some(some(boat))
-        and boat < index
+        and is_ahead(boat, index, crowd.step, crowd.nights, draft)
         and is_occupant(boat, berth, crowd.nights, draft)
         and (waiting.has(boat) or fits_none(boat, crowd.spare, draft))
     }
   }
 }
 
-fn Crowd.new(nights: Nights, berths: [Berth]) -> Crowd {
+fn Crowd.new(step: Step, nights: Nights, berths: [Berth]) -> Crowd {
   claim every berth in 0..berths.size { not is_needed(berth, result, berths) }
 
   var spare = List<Size>()
@@ -59,22 +64,29 @@ fn Crowd.new(nights: Nights, berths: [Berth]) -> Crowd {
     if is_ever_open(berth, nights) { spare.push(position) }
   }
 
-  Crowd { nights, occupants: List<Size?>.filled(berths.size, none), spare }
+  Crowd { step, nights, occupants: List<Size?>.filled(berths.size, none), spare }
 }
 
-// One for each period, in order.
+// One for each step and period, in that order.
 fn crowds_of(draft: Draft) -> List<Crowd> {
   claim every crowd in result { is_packed(crowd, 0, [], draft) }
 
   timeline = Timeline(draft.marina)
   var crowds = List<Crowd>()
+  for step in Step.all { crowds.append(crowds_at(step, timeline, draft)) }
+  crowds
+}
+
+fn crowds_at(step: Step, timeline: Timeline, draft: Draft) -> List<Crowd> {
+  claim every crowd in result { is_packed(crowd, 0, [], draft) }
+
+  var crowds = List<Crowd>()
   for period in 0..timeline.period_count() {
-    crowds.push(Crowd(timeline.nights(period), draft.marina.berths))
+    crowds.push(Crowd(step, timeline.nights(period), draft.marina.berths))
   }
 
   for boat, outcome in draft.outcomes {
-    :placed(stays) = outcome else continue
-    for stay in stays {
+    for stay in outcome.stays() {
       var period = crowds.partition_point(crowd => crowd.nights.start < stay.nights.start)
       while period < crowds.size and crowds[period].nights.start < stay.nights.end {
         crowds[period].occupants[stay.berth] = boat
@@ -90,7 +102,7 @@ fn crowds_of(draft: Draft) -> List<Crowd> {
 // the bookings before one refusal is needed for all later ones too, so each is followed just once.
 fn Crowd.shuts_out(edit self, index: Size, draft: Draft) -> Bool {
   proved require is_packed(self, index, [], draft)
-  claim @nights == old @nights
+  claim @step == old @step and @nights == old @nights
   claim if result {
     is_packed(self, index, [], draft) and fits_none(index, @spare, draft)
   }
@@ -111,7 +123,7 @@ fn Crowd.shuts_out(edit self, index: Size, draft: Draft) -> Bool {
       invariant every other in @spare[..at] {
         left.has(other)
           or (@occupants.get(other) is some(some(occupant))
-            and occupant < index
+            and is_ahead(occupant, index, @step, @nights, draft)
             and waiting.has(occupant)
             and is_occupant(occupant, other, @nights, draft))
       }
@@ -122,9 +134,12 @@ fn Crowd.shuts_out(edit self, index: Size, draft: Draft) -> Bool {
       }
 
       occupant = @occupants[berth] else return false
-      if occupant >= index { return false }
-      if not draft.marina.bookings[occupant].nights.includes(@nights) { return false }
-      if berth_on(draft.outcomes[occupant], @nights.start) != berth { return false }
+      booking = draft.marina.bookings[occupant]
+      outcome = draft.outcomes[occupant]
+      if (Int(booking.step_on(@nights.end - 1)), occupant) >= (Int(@step), index) { return false }
+      if @nights.start < booking.nights.start { return false }
+      if outcome.leaving_day(booking) < @nights.end { return false }
+      if berth_during(outcome.stays(), @nights.start) != berth { return false }
       waiting.push(occupant)
     }
 

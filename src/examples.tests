@@ -27,6 +27,16 @@ pub fn booking(size: Dimensions, start: Int, end: Int) -> Booking {
   Booking { reference: "booking", boat: "boat", nights: nights(start, end), dimensions: size }
 }
 
+// The booking as it's left by a previous plan that had its first nights in berth 0.
+pub fn promised(wanted: Booking, count: Size) -> Booking {
+  start = wanted.nights.start
+  Booking { ..wanted, promised_count: count, previous: [stay(0, start, start + count)] }
+}
+
+pub fn in_port(wanted: Booking, last_berth: Size) -> Booking {
+  Booking { ..wanted, due_since: wanted.nights.start - 1, last_berth }
+}
+
 pub const last_night = 8
 
 // A marina that's small enough for the model, and crowded enough to need moves and refusals.

@@ -2,31 +2,57 @@
 // is `Plan.checked`, so a mistake in the search can't reach the harbormaster as an unsafe plan.
 part proofs/plan
 
-import ./marina { Berth, Booking, Marina, Nights, Stay }
+import ./marina { Berth, Booking, Marina, Night, Nights, Stay }
 import ./reasons { Draft }
 
 pub type Refusal =
+  | overdue  // It's new, and was due before today.
   | too_big  // It fits no berth at all.
   // On the `closed` nights, every berth that it fits is kept for its holder. On the `full` ones,
   // earlier bookings need all that are open.
   | no_room(closed: List<Nights>, full: List<Nights>)
 
 // A placed booking's stays are in order of date, with a move between each and the next.
-pub type Outcome = placed(List<Stay>) | refused(Refusal)
+pub type Outcome =
+  | placed(List<Stay>)
+  | cut_short(List<Stay>, Refusal)  // The refusal is for the night after the last stay.
+  | refused(Refusal)
 
 pub fn Outcome.stays(self) -> [Stay] {
-  if self is :placed(stays) { stays } else { [] }
+  match self {
+    :placed(stays) | :cut_short(stays, _) => stays
+    :refused(_) => []
+  }
+}
+
+pub fn Outcome.refusal(self) -> read Refusal? {
+  match self {
+    :placed(_) => none
+    :cut_short(_, refusal) | :refused(refusal) => refusal
+  }
+}
+
+// The first night on which the booking has no berth, which is its departure if it has them all.
+pub fn Outcome.leaving_day(self, booking: Booking) -> Night {
+  if @stays().last() is some(last) { last.nights.end } else { booking.nights.start }
 }
 
 pub type Plan { pub readonly marina: Marina, pub readonly outcomes: List<Outcome> }
   // Every booking is answered, each boat has a safe berth on each night, and none shares one.
   claim is_workable(@outcomes, @marina)
   claim every index, outcome in @outcomes {
-    if outcome is :placed(stays) { is_itinerary(stays, @marina.bookings[index].nights) }
+    is_itinerary(outcome.stays(), @marina.bookings[index].nights.start)
   }
-  // The reason for each refusal is true.
+  // A new booking gets all its nights or none, and none if it was due before today.
   claim every index, outcome in @outcomes {
-    if outcome is :refused(refusal) {
+    if reasons.is_new(@marina.bookings[index]) {
+      outcome is :refused(_)
+        or (outcome is :placed(_) and @marina.bookings[index].due_since is none)
+    }
+  }
+  // The reason for each refusal is true, and so is that for each stay that's cut short.
+  claim every index, outcome in @outcomes {
+    if outcome.refusal() is some(refusal) {
       reasons.is_true(refusal, index, Draft { marina: @marina, outcomes: @outcomes })
     }
   }
@@ -35,32 +61,35 @@ pub type Plan { pub readonly marina: Marina, pub readonly outcomes: List<Outcome
 spec fn is_workable(outcomes: [Outcome], marina: Marina) -> Bool {
   outcomes.size == marina.bookings.size
     and (every index, outcome in outcomes {
-      if outcome is :placed(stays) {
-        houses(stays, marina.bookings[index])
-          and every stay in stays { is_safe(stay, marina.bookings[index], marina.berths) }
-      }
+      houses(outcome, marina.bookings[index])
+        and every stay in outcome.stays() { is_safe(stay, marina.bookings[index], marina.berths) }
     })
     and every later in 0..outcomes.size {
       every earlier in 0..later { never_share(outcomes[earlier], outcomes[later]) }
     }
 }
 
-// The boat has exactly one berth on each night of its booking, and none on any other.
-spec fn houses(stays: [Stay], booking: Booking) -> Bool {
-  every night: Int {
-    stays.count(stay => stay.nights.start <= night < stay.nights.end)
-      == if booking.nights.start <= night < booking.nights.end { 1 } else { 0 }
+// The boat has exactly one berth on each night of its booking until it leaves, and none on any
+// other. It only leaves early if the outcome says so.
+spec fn houses(outcome: Outcome, booking: Booking) -> Bool {
+  leaves = outcome.leaving_day(booking)
+  is_as_said = match outcome {
+    :placed(_) => leaves == booking.nights.end
+    :cut_short(_, _) => booking.nights.start < leaves < booking.nights.end
+    :refused(_) => leaves == booking.nights.start
+  }
+
+  is_as_said and every night: Int {
+    outcome.stays().count(stay => stay.nights.start <= night < stay.nights.end)
+      == if booking.nights.start <= night < leaves { 1 } else { 0 }
   }
 }
 
-// The stays run from the arrival to the departure, each in another berth than the one before.
-spec fn is_itinerary(stays: [Stay], nights: Nights) -> Bool {
-  stays.size > 0
-    and stays[0].nights.start == nights.start
-    and stays[stays.size - 1].nights.end == nights.end
-    and every i in 1..stays.size {
-      stays[i].nights.start == stays[i - 1].nights.end and stays[i].berth != stays[i - 1].berth
-    }
+// The stays follow on from the first night, each in another berth than the one before.
+spec fn is_itinerary(stays: [Stay], first_night: Int) -> Bool {
+  (stays.size == 0 or stays[0].nights.start == first_night) and every i in 1..stays.size {
+    stays[i].nights.start == stays[i - 1].nights.end and stays[i].berth != stays[i - 1].berth
+  }
 }
 
 // The boat fits, and the berth's holder is away on every night and returns on none of them.
@@ -80,10 +109,8 @@ spec fn is_safe(stay: Stay, booking: Booking, berths: [Berth]) -> Bool {
 }
 
 spec fn never_share(one: Outcome, other: Outcome) -> Bool {
-  :placed(stays) = one else return true
-  :placed(other_stays) = other else return true
-  every a in stays {
-    every b in other_stays {
+  every a in one.stays() {
+    every b in other.stays() {
       if a.berth == b.berth {
         every night in a.nights.start..a.nights.end { not (b.nights.start <= night < b.nights.end) }
       }
@@ -91,12 +118,12 @@ spec fn never_share(one: Outcome, other: Outcome) -> Bool {
   }
 }
 
-// Whether the stays follow on from one another, from the booking's arrival to its departure, with a
-// real move between each and the next.
-fn are_unbroken(stays: [Stay], booking: Booking) -> Bool {
-  claim result == is_itinerary(stays, booking.nights)
-  claim if result { houses(stays, booking) }
+// Whether the stays follow on from one another, from the booking's first night to the day that the
+// outcome says, with a real move between each and the next.
+fn is_unbroken(outcome: Outcome, booking: Booking) -> Bool {
+  claim result == (is_itinerary(outcome.stays(), booking.nights.start) and houses(outcome, booking))
 
+  stays = outcome.stays()
   var reached = booking.nights.start
   for index, stay in stays {
     invariant if index > 0 { stays[0].nights.start == booking.nights.start }
@@ -111,7 +138,11 @@ fn are_unbroken(stays: [Stay], booking: Booking) -> Bool {
     reached = stay.nights.end
   }
 
-  reached == booking.nights.end
+  match outcome {
+    :placed(_) => reached == booking.nights.end
+    :cut_short(_, _) => booking.nights.start < reached < booking.nights.end
+    :refused(_) => true
+  }
 }
 
 fn is_allowed(stay: Stay, booking: Booking, berths: [Berth]) -> Bool {
@@ -163,11 +194,11 @@ pub fn Plan.checked(take marina: Marina, take outcomes: List<Outcome>) -> Plan? 
 
   if outcomes.size != marina.bookings.size { return none }
   for index, outcome in outcomes {
-    if outcome is :placed(stays) {
-      booking = marina.bookings[index]
-      if not are_unbroken(stays, booking) { return none }
-      if not stays.all(stay => is_allowed(stay, booking, marina.berths)) { return none }
-    }
+    booking = marina.bookings[index]
+    if not is_unbroken(outcome, booking) { return none }
+    if not outcome.stays().all(stay => is_allowed(stay, booking, marina.berths)) { return none }
+    if booking.is_new() and outcome is :cut_short(_, _) { return none }
+    if booking.is_overdue() and outcome is not :refused(_) { return none }
   }
 
   if not are_apart(outcomes, marina.berths.size) { return none }
@@ -187,9 +218,23 @@ spec fn moves_on(stays: [Stay], night: Int) -> Bool {
   }
 }
 
+// The boat is in port, and lies in another berth tonight than last night.
+spec fn moves_tonight(stays: [Stay], booking: Booking) -> Bool {
+  booking.last_berth is some(berth) and any stay in stays {
+    stay.nights.start <= booking.nights.start < stay.nights.end and stay.berth != berth
+  }
+}
+
 spec fn nights_with_a_move(outcome: Outcome, booking: Booking) -> Int {
-  :placed(stays) = outcome else return 0
-  range_list(booking.nights.start, booking.nights.end).count(night => moves_on(stays, night))
+  stays = outcome.stays()
+  Int(moves_tonight(stays, booking))
+    + range_list(booking.nights.start, outcome.leaving_day(booking))
+      .count(night => moves_on(stays, night))
+}
+
+fn count_moves(stays: [Stay], booking: Booking) -> Int {
+  first = stays.first() else return 0
+  stays.size - 1 + Int(booking.last_berth is some(berth) and berth != first.berth)
 }
 
 pub fn Plan.move_count(self) -> Int {
@@ -198,29 +243,55 @@ pub fn Plan.move_count(self) -> Int {
     nights_with_a_move(@outcomes[index], @marina.bookings[index])
   })
 
-  prove every index, outcome in @outcomes {
-    nights_with_a_move(outcome, @marina.bookings[index]) == max(outcome.stays().size - 1, 0)
-  } by {
-    moves_between_stays(outcome, @marina.bookings[index])
+  var moves = 0
+  for index, outcome in @outcomes {
+    proof moves_between_stays(outcome, @marina.bookings[index])
+    moves += count_moves(outcome.stays(), @marina.bookings[index])
   }
 
-  @outcomes.sum(outcome => if outcome is :placed(stays) { stays.size - 1 } else { 0 })
+  moves
+}
+
+spec fn has_berth(outcome: Outcome, night: Int) -> Bool {
+  any stay in outcome.stays() { stay.nights.start <= night < stay.nights.end }
+}
+
+// The plan gives the booking a berth on the night, and the rival doesn't.
+spec fn loses(boat: Int, night: Int, plan: Plan, rival: [Outcome]) -> Bool {
+  plan.outcomes.get(boat) is some(outcome)
+    and rival.get(boat) is some(other)
+    and has_berth(outcome, night)
+    and not has_berth(other, night)
 }
 
 // Nobody is turned away who could have been taken. However a rival plan moves the boats around, and
-// whichever later bookings it drops, it has to drop an earlier one to place one that was refused.
+// whichever later bookings it drops, it has to take a night from an earlier one to place a new
+// booking that was refused.
 pub proof fn no_refusal_is_needless(plan: Plan, rival: [Outcome], index: Size) {
   require is_workable(rival, plan.marina), index < rival.size
   require plan.outcomes[index] is :refused(_), rival[index] is :placed(_)
-  claim any earlier in 0..index {
-    plan.outcomes[earlier] is :placed(_) and rival[earlier] is :refused(_)
-  }
-
-  if every earlier in 0..index {
-    plan.outcomes[earlier] is :refused(_) or rival[earlier] is :placed(_)
-  } {
-    if plan.outcomes[index] is :refused(refusal) {
-      rival_disproves(refusal, index, Draft { marina: plan.marina, outcomes: plan.outcomes }, rival)
+  require plan.marina.bookings[index].due_since is none
+  claim any night: Int {
+    any earlier in 0..rival.size {
+      reasons.comes_before(earlier, index, night, plan.marina)
+        and loses(earlier, night, plan, rival)
     }
   }
+
+  if plan.outcomes[index] is :refused(refusal) { rival_disproves(refusal, index, plan, rival) }
+}
+
+// The same goes for giving any other booking even one more night.
+pub proof fn no_stay_ends_needlessly(plan: Plan, rival: [Outcome], index: Size, night: Int) {
+  require is_workable(rival, plan.marina), index < rival.size
+  require not reasons.is_new(plan.marina.bookings[index])
+  require night == plan.outcomes[index].leaving_day(plan.marina.bookings[index])
+  require has_berth(rival[index], night)
+  claim any earlier in 0..rival.size {
+    reasons.comes_before(earlier, index, night, plan.marina) and loses(earlier, night, plan, rival)
+  }
+
+  berthed_until_leaving(rival[index], plan.marina.bookings[index], night)
+  lies_somewhere(rival, plan.marina, index, night)
+  if spares_earlier(night, index, plan, rival) { rival_has_room(night, index, plan, rival) }
 }

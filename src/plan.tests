@@ -1,4 +1,6 @@
-import ./examples { booking, dimensions, held_berth, nights, visitor_berth }
+import ./examples {
+  booking, dimensions, held_berth, in_port, nights, promised, stay, visitor_berth,
+}
 
 fn sample_marina() -> Marina {
   Marina {
@@ -66,4 +68,42 @@ test "rejects a plan that refuses a booking for a false reason" {
   expect moves_if_accepted([placed([(0, 0, 4)]), :refused(:too_big)]) is none
   expect moves_if_accepted([:refused(:too_big), :refused(:too_big)]) is none
   expect moves_if_accepted([placed([(0, 0, 4)]), :refused(:no_room([], [nights(1, 3)]))]) is none
+}
+
+// With only the holder's berth, which is lent for nights 1 and 2, and one for visitors if asked.
+fn checked_alone(wanted: Booking, outcome: Outcome, berth_count: Size = 1) -> Plan? {
+  berths = [held_berth(dimensions(10), [nights(1, 3)]), visitor_berth(dimensions(10))]
+  Plan.checked(Marina { berths: berths[..berth_count], bookings: [wanted] }, [outcome])
+}
+
+fn cut_short_on(night: Int, named: Int) -> Outcome {
+  :cut_short([stay(0, 1, night)], :no_room([nights(named, named + 1)], []))
+}
+
+test "only a booking that isn't new may be cut short, and only at its first night without room" {
+  wanted = booking(dimensions(10), 1, 5)
+  expect checked_alone(wanted, cut_short_on(3, 3)) is none
+
+  known = each(promised(wanted, 1), in_port(wanted, 0))
+  expect checked_alone(known, cut_short_on(3, 3)) is not none
+  expect checked_alone(known, cut_short_on(2, each(2, 3))) is none
+  expect checked_alone(known, cut_short_on(3, 4)) is none
+  expect checked_alone(known, :refused(:no_room([nights(3, 5)], []))) is none
+  expect checked_alone(known, :placed([stay(0, 1, 3)])) is none
+}
+
+test "a new booking that was due before today has to be refused, and no other may be for that" {
+  wanted = booking(dimensions(10), 1, 3)
+  late = Booking { ..wanted, due_since: 0 }
+  expect checked_alone(late, :refused(:overdue)) is not none
+  expect checked_alone(late, :placed([stay(0, 1, 3)])) is none
+  expect checked_alone(each(wanted, promised(late, 1), in_port(late, 0)), :refused(:overdue))
+    is none
+}
+
+test "another berth than last night's is a move, even if that one is gone" {
+  last_berth = each(0, 1, 7)
+  wanted = in_port(booking(dimensions(10), 1, 5), last_berth)
+  plan = checked_alone(wanted, placed([(0, 1, 3), (1, 3, 5)]), berth_count: 2)
+  expect plan?.move_count() == if last_berth == 0 { 1 } else { 2 }
 }

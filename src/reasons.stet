@@ -2,7 +2,7 @@
 // they nor the check use the code that decides whom to refuse.
 part crowd, proofs/reasons
 
-import ./marina { Berth, Booking, Marina, Nights }
+import ./marina { Berth, Booking, Marina, Nights, Step, berth_during }
 import ./plan { Outcome, Refusal }
 import ./timeline { Timeline }
 
@@ -36,16 +36,38 @@ spec fn is_closed(nights: Nights, booking: Booking, berths: [Berth]) -> Bool {
   }
 }
 
-// The boat is staying that night, and is either the booking at `index` or one that was placed.
+pub spec fn is_new(booking: Booking) -> Bool {
+  booking.promised_count == 0 and booking.last_berth is none
+}
+
+pub spec fn is_promised(booking: Booking, night: Int) -> Bool {
+  night < booking.nights.start + booking.promised_count
+}
+
+// Promised nights of boats in port come first, then other promised nights, and then the rest.
+spec fn rank(booking: Booking, night: Int) -> Int {
+  if not is_promised(booking, night) { 2 } else if booking.last_berth is none { 1 } else { 0 }
+}
+
+// On this night, the boat is an "earlier booking" than the one at `index`.
+pub spec fn comes_before(boat: Int, index: Int, night: Int, marina: Marina) -> Bool {
+  one = marina.bookings.get(boat) else return false
+  other = marina.bookings.get(index) else return false
+  rank(one, night) < rank(other, night) or (rank(one, night) == rank(other, night) and boat < index)
+}
+
+// The boat is either the booking at `index`, or an earlier one that was given a berth that night.
 pub spec fn wants_berth(boat: Int, index: Int, night: Int, draft: Draft) -> Bool {
-  draft.marina.bookings.get(boat) is some(booking)
-    and is_staying(booking, night)
-    and (boat == index or draft.outcomes.get(boat) is some(:placed(_)))
+  booking = draft.marina.bookings.get(boat) else return false
+  boat == index
+    or (comes_before(boat, index, night, draft.marina)
+      and draft.outcomes.get(boat) is some(outcome)
+      and booking.nights.start <= night < outcome.leaving_day(booking))
 }
 
 // For one night, `berth_of` gives a berth each to the booking at `index` and all placed before it.
 pub spec fn is_arrangement(berth_of: [Size], index: Int, night: Int, draft: Draft) -> Bool {
-  index < berth_of.size and index < draft.marina.bookings.size and every boat in 0..index + 1 {
+  berth_of.size == draft.marina.bookings.size and every boat in 0..berth_of.size {
     if wants_berth(boat, index, night, draft) {
       draft.marina.berths.get(berth_of[boat]) is some(berth)
         and can_take(berth, draft.marina.bookings[boat], night)
@@ -69,13 +91,24 @@ spec fn is_full(nights: Nights, index: Int, draft: Draft) -> Bool {
   every night in nights.start..nights.end { is_full_on(night, index, draft) }
 }
 
+// A booking that isn't new stays until its first night without room, so that one has to be named.
+pub spec fn explains_leaving(closed: [Nights], full: [Nights], index: Int, draft: Draft) -> Bool {
+  booking = draft.marina.bookings.get(index) else return false
+  outcome = draft.outcomes.get(index) else return false
+  is_new(booking)
+    or (any nights in closed { nights.start == outcome.leaving_day(booking) })
+    or any nights in full { nights.start == outcome.leaving_day(booking) }
+}
+
 pub spec fn is_true(refusal: Refusal, index: Int, draft: Draft) -> Bool {
   booking = draft.marina.bookings.get(index) else return false
   fits_any = any berth in draft.marina.berths { fits(booking, berth) }
   match refusal {
+    :overdue => is_new(booking) and booking.due_since is not none
     :too_big => not fits_any
     :no_room(closed, full) => fits_any
       and closed.size + full.size > 0
+      and explains_leaving(closed, full, index, draft)
       and (every nights in closed { is_closed(nights, booking, draft.marina.berths) })
       and every nights in full { is_full(nights, index, draft) }
   }
@@ -121,9 +154,11 @@ fn check_full(nights: Nights, index: Size, draft: Draft, edit crowds: [Crowd]) -
       is_full_on(night, index, draft)
     }
 
-    period = crowds.partition_point(crowd => crowd.nights.end <= reached)
+    step = booking.step_on(reached)
+    period =
+      crowds.partition_point(crowd => (Int(crowd.step), crowd.nights.end) <= (Int(step), reached))
     period_nights = crowds[period].nights
-    if not period_nights.has(reached) { return false }
+    if crowds[period].step != step or not period_nights.has(reached) { return false }
     if not fits_open_berth(period_nights, booking, draft.marina.berths) { return false }
     if not crowds[period].shuts_out(index, draft) { return false }
 
@@ -147,9 +182,16 @@ fn check_refusal(refusal: Refusal, index: Size, draft: Draft, edit crowds: [Crow
   claim if result { are_packed(crowds, index, draft) }
 
   booking = draft.marina.bookings[index]
+  if refusal is :overdue { return booking.is_overdue() }
+
   fits_any = draft.marina.berths.any(berth => booking.dimensions.fits_in(berth.limits))
   :no_room(closed, full) = refusal else return not fits_any
   if not fits_any or (closed.is_empty() and full.is_empty()) { return false }
+
+  leaves = draft.outcomes[index].leaving_day(booking)
+  is_named =
+    closed.any(nights => nights.start == leaves) or full.any(nights => nights.start == leaves)
+  if not booking.is_new() and not is_named { return false }
   if not closed.all(nights => check_closed(nights, booking, draft.marina.berths)) { return false }
   for nights in full {
     if not check_full(nights, index, draft, edit crowds) { return false }
@@ -161,13 +203,13 @@ fn check_refusal(refusal: Refusal, index: Size, draft: Draft, edit crowds: [Crow
 pub fn are_true(draft: Draft) -> Bool {
   claim if result {
     every index, outcome in draft.outcomes {
-      if outcome is :refused(refusal) { is_true(refusal, index, draft) }
+      if outcome.refusal() is some(refusal) { is_true(refusal, index, draft) }
     }
   }
 
   var crowds = crowds_of(draft)
   for index, outcome in draft.outcomes {
-    :refused(refusal) = outcome else continue
+    refusal = outcome.refusal() else continue
     if not check_refusal(refusal, index, draft, edit crowds) { return false }
   }
 

@@ -1,6 +1,7 @@
 import random
 import ./examples {
-  booking, dimensions, held_berth, last_night, nights, small_marina, visitor_berth,
+  booking, dimensions, held_berth, in_port, last_night, nights, promised, small_marina,
+  visitor_berth,
 }
 import ./marina { Measure, Stay }
 import ./model
@@ -60,6 +61,24 @@ test "a booking can be turned away for an earlier one, and not for a later one" 
   expect passes([large, large], [placed(0, 0, 2), full(0, 2)])
   expect not passes([large, large], [full(0, 2), placed(0, 0, 2)])
   expect not passes([large, large], [full(0, 2), full(0, 2)])
+}
+
+test "earlier bookings go by their step, and then by the file" {
+  large = booking(dimensions(15), 0, 2)
+  by_step = [in_port(promised(large, 2), 0), promised(large, 2), in_port(large, 0), large]
+  (a, b) = (each(0..4), each(0..4))
+  is_a_earlier = min(a, 2) <= min(b, 2)
+  expect passes([by_step[a], by_step[b]], [placed(0, 0, 2), full(0, 2)]) == is_a_earlier
+  expect passes([by_step[a], by_step[b]], [full(0, 2), placed(0, 0, 2)]) == not is_a_earlier
+}
+
+test "a promised night can't be lost to the extension of an earlier booking" {
+  first = in_port(promised(booking(dimensions(15), 0, 4), 2), 0)
+  second = promised(booking(dimensions(15), 2, 4), 2)
+  cut_short: Outcome =
+    :cut_short([Stay { berth: 0, nights: nights(0, 2) }], :no_room([], [nights(2, 3)]))
+  expect passes([first, second], [cut_short, placed(0, 2, 4)])
+  expect not passes([first, second], [placed(0, 0, 4), full(2, 4)])
 }
 
 test "a booking can't be turned away if moving a boat would make room" {

@@ -132,6 +132,7 @@ fn size_reasons(boat: Dimensions, berths: [Berth]) -> List<Text> {
 fn refusal_text(booking: Booking, refusal: Refusal, berths: [Berth]) -> Text {
   var reasons = List<Text>()
   match refusal {
+    :overdue => reasons.push("It was due before today, and had no berth last night.")
     :too_big => reasons = size_reasons(booking.dimensions, berths)
     :no_room(closed, full) => {
       if not closed.is_empty() {

@@ -1,6 +1,7 @@
-// Cuts the calendar into periods in which no boat or holder comes or goes. All the nights of a
-// period are alike, and a move inside one could be put off to its end or dropped, so the planner
-// works in periods. A stay of years then costs it no more than a stay of one night.
+// Cuts the calendar into periods in which no boat or holder comes or goes, and no stay in the
+// previous plan begins or ends. All the nights of a period are alike, and a move inside one could
+// be put off to its end or dropped, so the planner works in periods. A stay of years then costs it
+// no more than a stay of one night.
 import ./marina { Marina, Night, Nights }
 
 pub type Timeline { cuts: List<Night> }
@@ -10,7 +11,11 @@ pub data Span { start: Size, end: Size } where start < end
 
 pub fn Timeline.new(marina: Marina) -> Timeline {
   var cuts = List<Night>()
-  for booking in marina.bookings { cuts.extend([booking.nights.start, booking.nights.end]) }
+  for booking in marina.bookings {
+    cuts.extend([booking.nights.start, booking.nights.end])
+    for stay in booking.previous { cuts.extend([stay.nights.start, stay.nights.end]) }
+  }
+
   for berth in marina.berths {
     holder = berth.holder else continue
     for absence in holder.absences { cuts.extend([absence.start, absence.end]) }
@@ -29,7 +34,7 @@ pub fn Timeline.nights(self, period: Size) -> Nights {
   Nights { start: @cuts[period], end: @cuts[period + 1] }
 }
 
-// The nights have to be those of one of the marina's bookings.
+// The nights have to be whole periods, as those of the marina's bookings are.
 pub fn Timeline.span(self, nights: Nights) -> Span {
   Span {
     start: @cuts.partition_point(cut => cut < nights.start),

@@ -2,9 +2,9 @@
 part of plan
 
 // Up to the end of the stay at `index`, there's one move for each stay before it.
-proof fn moves_so_far(stays: [Stay], nights: Nights, index: Int) {
-  require is_itinerary(stays, nights), 0 <= index < stays.size
-  claim range_list(nights.start, stays[index].nights.end).count(night => moves_on(stays, night))
+proof fn moves_so_far(stays: [Stay], first_night: Int, index: Int) {
+  require is_itinerary(stays, first_night), 0 <= index < stays.size
+  claim range_list(first_night, stays[index].nights.end).count(night => moves_on(stays, night))
     == index
 
   prove every later in 0..stays.size {
@@ -15,72 +15,94 @@ proof fn moves_so_far(stays: [Stay], nights: Nights, index: Int) {
   prove every night in start + 1..end { not moves_on(stays, night) }
   prove moves_on(stays, start) == (index > 0)
   prove range_list(start + 1, end).count(night => moves_on(stays, night)) == 0
-  range_list_join(nights.start, start + 1, end)
-  if index > 0 { moves_so_far(stays, nights, index - 1) }
+  range_list_join(first_night, start + 1, end)
+  if index > 0 { moves_so_far(stays, first_night, index - 1) }
 }
 
 proof fn moves_between_stays(outcome: Outcome, booking: Booking) {
-  require if outcome is :placed(stays) { is_itinerary(stays, booking.nights) }
-  claim nights_with_a_move(outcome, booking) == max(outcome.stays().size - 1, 0)
+  require is_itinerary(outcome.stays(), booking.nights.start)
+  claim nights_with_a_move(outcome, booking) == count_moves(outcome.stays(), booking)
 
-  if outcome is :placed(stays) { moves_so_far(stays, booking.nights, stays.size - 1) }
+  stays = outcome.stays()
+  if stays.size > 0 { moves_so_far(stays, booking.nights.start, stays.size - 1) }
 }
 
 // The berth that a booking has on a night, or 0 if it has none.
 spec fn berth_at(outcome: Outcome, night: Int) -> Size {
-  :placed(stays) = outcome else return 0
+  stays = outcome.stays()
   at = stays.find_where(stay => stay.nights.start <= night < stay.nights.end) else return 0
   stays[at].berth
 }
 
+proof fn berthed_until_leaving(outcome: Outcome, booking: Booking, night: Int) {
+  require houses(outcome, booking)
+  claim has_berth(outcome, night) == (booking.nights.start <= night < outcome.leaving_day(booking))
+
+  prove outcome.stays().count(stay => stay.nights.start <= night < stay.nights.end)
+    == if booking.nights.start <= night < outcome.leaving_day(booking) { 1 } else { 0 }
+}
+
 proof fn lies_somewhere(outcomes: [Outcome], marina: Marina, boat: Int, night: Int) {
-  require is_workable(outcomes, marina), 0 <= boat < outcomes.size, outcomes[boat] is :placed(_)
-  require reasons.is_staying(marina.bookings[boat], night)
-  claim outcomes[boat] is :placed(stays) and any stay in stays {
+  require is_workable(outcomes, marina), 0 <= boat < outcomes.size, has_berth(outcomes[boat], night)
+  claim any stay in outcomes[boat].stays() {
     stay.nights.start <= night < stay.nights.end and stay.berth == berth_at(outcomes[boat], night)
   }
 
   claim marina.berths.get(berth_at(outcomes[boat], night)) is some(berth)
     and reasons.can_take(berth, marina.bookings[boat], night)
+}
 
-  if outcomes[boat] is :placed(stays) {
-    prove stays.count(stay => stay.nights.start <= night < stay.nights.end) == 1
+// On this night, the rival berths each booking that comes before the one at `index`, if the plan
+// does.
+spec fn spares_earlier(night: Int, index: Int, plan: Plan, rival: [Outcome]) -> Bool {
+  every earlier in 0..rival.size {
+    not (reasons.comes_before(earlier, index, night, plan.marina)
+      and loses(earlier, night, plan, rival))
   }
 }
 
-// A workable plan that places the booking, and all those placed before it, is an arrangement for
-// each night of its stay.
-proof fn rival_disproves(refusal: Refusal, index: Size, draft: Draft, rival: [Outcome]) {
-  require is_workable(rival, draft.marina), index < rival.size, rival[index] is :placed(_)
-  require draft.outcomes.size == rival.size
-  require every earlier in 0..index {
-    draft.outcomes[earlier] is :refused(_) or rival[earlier] is :placed(_)
-  }
+// If a workable plan places the booking, its refusal can only be true because that plan doesn't
+// spare the earlier bookings.
+proof fn rival_disproves(refusal: Refusal, index: Size, plan: Plan, rival: [Outcome]) {
+  require is_workable(rival, plan.marina), index < rival.size, rival[index] is :placed(_)
+  require reasons.is_true(refusal, index, Draft { marina: plan.marina, outcomes: plan.outcomes })
+  claim refusal is :overdue
+    or (refusal is :no_room(_, full)
+      and full.size > 0
+      and not spares_earlier(full[0].start, index, plan, rival))
 
-  claim not reasons.is_true(refusal, index, draft)
-
-  booking = draft.marina.bookings[index]
-  lies_somewhere(rival, draft.marina, index, booking.nights.start)
+  booking = plan.marina.bookings[index]
+  berthed_until_leaving(rival[index], booking, booking.nights.start)
+  lies_somewhere(rival, plan.marina, index, booking.nights.start)
   if refusal is :no_room(closed, full) {
     if closed.size > 0 and reasons.is_staying(booking, closed[0].start) {
-      lies_somewhere(rival, draft.marina, index, closed[0].start)
+      berthed_until_leaving(rival[index], booking, closed[0].start)
+      lies_somewhere(rival, plan.marina, index, closed[0].start)
     }
 
-    if full.size > 0 { rival_has_room(full[0].start, index, draft, rival) }
+    if full.size > 0 and spares_earlier(full[0].start, index, plan, rival) {
+      berthed_until_leaving(rival[index], booking, full[0].start)
+      rival_has_room(full[0].start, index, plan, rival)
+    }
   }
 }
 
-proof fn rival_has_room(night: Int, index: Size, draft: Draft, rival: [Outcome]) {
-  require is_workable(rival, draft.marina), index < rival.size, rival[index] is :placed(_)
-  require draft.outcomes.size == rival.size
-  require every earlier in 0..index {
-    draft.outcomes[earlier] is :refused(_) or rival[earlier] is :placed(_)
+// A workable plan that berths the booking on a night, and spares those before it, is an arrangement
+// for that night.
+proof fn rival_has_room(night: Int, index: Size, plan: Plan, rival: [Outcome]) {
+  require is_workable(rival, plan.marina), index < rival.size, has_berth(rival[index], night)
+  require spares_earlier(night, index, plan, rival)
+  claim not reasons.is_full_on(night, index, Draft { marina: plan.marina, outcomes: plan.outcomes })
+
+  draft = Draft { marina: plan.marina, outcomes: plan.outcomes }
+  berth_of = rival.map(outcome => berth_at(outcome, night))
+  prove every boat in 0..rival.size {
+    if reasons.wants_berth(boat, index, night, draft) { has_berth(rival[boat], night) }
+  } by {
+    berthed_until_leaving(plan.outcomes[boat], plan.marina.bookings[boat], night)
   }
 
-  claim not reasons.is_full_on(night, index, draft)
-
-  berth_of = rival.map(outcome => berth_at(outcome, night))
-  prove every boat in 0..index + 1 {
+  prove every boat in 0..rival.size {
     if reasons.wants_berth(boat, index, night, draft) {
       draft.marina.berths.get(berth_of[boat]) is some(berth)
         and reasons.can_take(berth, draft.marina.bookings[boat], night)
@@ -89,7 +111,7 @@ proof fn rival_has_room(night: Int, index: Size, draft: Draft, rival: [Outcome])
     lies_somewhere(rival, draft.marina, boat, night)
   }
 
-  prove every boat in 0..index + 1 {
+  prove every boat in 0..rival.size {
     every other in 0..boat {
       if reasons.wants_berth(boat, index, night, draft)
           and reasons.wants_berth(other, index, night, draft) {
