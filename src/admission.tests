@@ -1,8 +1,11 @@
 import ./examples {
-  booking, dimensions, held_berth, last_night, nights, small_marina, visitor_berth,
+  booking, dimensions, held_berth, in_port, last_night, nights, promised, small_marina,
+  visitor_berth,
 }
 import ./marina { Berth, Booking }
 import ./model
+import ./replan_model { careless_replan }
+import ./replanning
 
 fn answers(berths: [Berth], bookings: [Booking]) -> List<Refusal?> {
   marina = Marina { berths, bookings }
@@ -54,5 +57,47 @@ test "accepts what the model has room for, and gives true reasons for the rest" 
     }
 
     if answer is none { accepted = together }
+  }
+}
+
+test "room goes to boats in port, then to other promised nights, and then to the rest" {
+  wanted = booking(dimensions(10), 0, 2)
+  bookings = [wanted, in_port(wanted, 0), promised(wanted, 2), in_port(promised(wanted, 2), 0)]
+  count = each(1, 2, 3)
+  berths = List.filled(count, visitor_berth(dimensions(10)))
+  expect answers(berths, bookings).map(answer => answer is none)
+    == [count >= 3, false, count >= 2, true]
+}
+
+test "a stay ends at its first night without room, and leaves its later nights to others" {
+  size = dimensions(10)
+  bookings = [
+    promised(booking(size, 2, 4), 2),
+    promised(booking(size, 0, 9), 6),
+    booking(size, 4, 9),
+  ]
+  expect answers([visitor_berth(size)], bookings) == [none, :no_room([], [nights(2, 3)]), none]
+}
+
+test "when planning again, grants what the model does, for the same reasons" (seed: u32) {
+  replan = careless_replan(seed)
+  marina = replanning.from_today(replan.marina, replan.previous, replan.today)
+  (found, shares) = (refusals(marina, Timeline(marina)), replan.shares())
+  expect found.size == shares.size
+  for index, wanted in replan.bookings_left() {
+    share = shares[index]
+    granted = granted_nights(marina.bookings[index], found[index])
+    expect (found[index] is some(:overdue)) == share.is_overdue
+    expect (found[index] is none) == (share.short.is_empty() and not share.is_overdue)
+
+    named = if share.granted.is_empty() { share.short[..] } else { share.short.first_items(1) }
+    for night in 0..=last_night {
+      expect (granted is some(part) and part.has(night)) == share.granted.has(night)
+
+      :no_room(closed, full) = (found[index] else continue) else continue
+      is_any_open = marina.berths.any(berth => model.can_take(berth, wanted, night))
+      expect closed.any(part => part.has(night)) == (named.has(night) and not is_any_open)
+      expect full.any(part => part.has(night)) == (named.has(night) and is_any_open)
+    }
   }
 }

@@ -1,7 +1,7 @@
 // Makes the plan: decides which bookings to accept, and then where they lie.
 import ./admission
 import ./marina { Marina, Stay }
-import ./plan { Outcome, Plan }
+import ./plan { Outcome, Plan, Refusal }
 import ./puzzle { Route, split }
 import ./search
 import ./timeline { Timeline }
@@ -25,30 +25,28 @@ fn stays_along(route: Route, first_period: Size, timeline: Timeline) -> List<Sta
   stays
 }
 
+fn outcome_of(stays: [Stay], refusal: Refusal?) -> Outcome {
+  reason = refusal else return :placed(stays)
+  if stays.is_empty() { :refused(reason) } else { :cut_short(stays, reason) }
+}
+
 pub fn solve(take marina: Marina, work: search.Work) -> Answer {
   // The plan is for the berths and bookings that were given.
   claim result.plan.marina == old marina
 
   timeline = Timeline(marina)
-  var outcomes = List<Outcome>(), accepted = List<Size>()
-  for index, refusal in admission.refusals(marina, timeline) {
-    if refusal is some(reason) {
-      outcomes.push(:refused(reason))
-    } else {
-      outcomes.push(:placed([]))
-      accepted.push(index)
-    }
-  }
-
-  puzzles = split(marina, timeline, accepted)
+  refusals = admission.refusals(marina, timeline)
+  puzzles = split(marina, timeline, admission.grants(marina, refusals))
   progress = search.run(puzzles, work)
+  var stays = List.filled(refusals.size, List<Stay>())
   for index, puzzle in puzzles {
     for boat, route in progress[index].routes {
       first_period = puzzle.first_period + puzzle.spans[boat].start
-      outcomes[puzzle.bookings[boat]] = :placed(stays_along(route, first_period, timeline))
+      stays[puzzle.bookings[boat]] = stays_along(route, first_period, timeline)
     }
   }
 
+  outcomes = List.filled_by(refusals.size, index => outcome_of(stays[index], refusals[index]))
   plan = Plan.checked(marina, outcomes) else panic("the search keeps the marina's rules")
   Answer { plan, moves_needed: progress.sum(each => each.moves_needed) }
 }

@@ -4,6 +4,8 @@ import ./examples {
 }
 import ./marina { Booking }
 import ./model
+import ./replan_model { careless_replan }
+import ./replanning
 import ./row_model
 
 const a_little_work = 1_000_000
@@ -154,4 +156,13 @@ test "in rows of identical berths, finds the fewest moves, or a range that has t
     hurried = solve(marina, work)
     expect hurried.moves_needed <= fewest <= hurried.plan.move_count()
   }
+}
+
+test "whatever the previous plan says, the new one passes the check with the model's nights" (
+  seed: u32,
+) {
+  replan = careless_replan(seed)
+  plan = solve(replanning.from_today(replan.marina, replan.previous, replan.today), 0).plan
+  expect plan.outcomes.map(outcome => outcome.stays().sum(stay => stay.nights.count()))
+    == replan.shares().map(share => Int(share.granted.size))
 }

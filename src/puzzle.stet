@@ -1,7 +1,7 @@
 // The problem of berthing some accepted bookings with few moves, with names, dates and dimensions
 // taken out. Its boats and periods are numbered from 0.
 import bitset { BitSet }
-import ./marina { Marina }
+import ./marina { Marina, Nights }
 import ./seating { Seating, Shift, fitting_berths, open_berths }
 import ./timeline { Span, Timeline }
 
@@ -31,12 +31,15 @@ pub data Progress { routes: List<Route>, moves_needed: Int }
 
 pub fn Progress.is_finished(self) -> Bool { count_moves(@routes) == @moves_needed }
 
+// The nights that were granted to the booking at a position.
+pub data Grant { booking: Size, nights: Nights }
+
 // Splits the accepted bookings at each morning that no visitor stays through. What happens on one
 // side of it can't cause a move on the other, and small puzzles are far easier to solve.
-pub fn split(marina: Marina, timeline: Timeline, accepted: [Size]) -> List<Puzzle> {
+pub fn split(marina: Marina, timeline: Timeline, accepted: [Grant]) -> List<Puzzle> {
   var puzzles = List<Puzzle>(), reached = 0
-  for index in accepted.sorted_by(position => marina.bookings[position].nights.start) {
-    span = timeline.span(marina.bookings[index].nights)
+  for grant in accepted.sorted_by(each => each.nights.start) {
+    span = timeline.span(grant.nights)
     if span.start >= reached {
       reached = span.start
       puzzles.push(Puzzle {
@@ -56,9 +59,9 @@ pub fn split(marina: Marina, timeline: Timeline, accepted: [Size]) -> List<Puzzl
     }
 
     offset = puzzle.first_period
-    puzzle.bookings.push(index)
+    puzzle.bookings.push(grant.booking)
     puzzle.spans.push(Span { start: span.start - offset, end: span.end - offset })
-    puzzle.fitting.push(fitting_berths(marina.berths, marina.bookings[index]))
+    puzzle.fitting.push(fitting_berths(marina.berths, marina.bookings[grant.booking]))
   }
 
   puzzles

@@ -6,12 +6,7 @@ import ./timeline { Timeline }
 
 pub fn puzzles_of(marina: Marina) -> List<Puzzle> {
   timeline = Timeline(marina)
-  var accepted = List<Size>()
-  for index, refusal in admission.refusals(marina, timeline) {
-    if refusal is none { accepted.push(index) }
-  }
-
-  split(marina, timeline, accepted)
+  split(marina, timeline, admission.grants(marina, admission.refusals(marina, timeline)))
 }
 
 pub fn bookings_of(puzzle: Puzzle, marina: Marina) -> List<Booking> {
