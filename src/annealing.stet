@@ -3,7 +3,7 @@
 // only adds or removes moves at the two ends of the run.
 import bitset { BitSet }
 import random { Rng }
-import ./puzzle { Puzzle, Route, count_moves }
+import ./puzzle { Puzzle, Route }
 
 // At temperature t, a trade that adds a move is made with the probability exp(-1 / t). These were
 // tuned on made-up seasons of 20 to 500 berths.
@@ -19,10 +19,15 @@ type Occupant = nobody | holder | visitor(u32)
 
 data Place { berth: Size, period: Size }
 
-type Board { period_count: Size, cells: List<Occupant> }
+type Board { period_count: Size, cells: List<Occupant>, last_berths: List<Size?> }
 
 fn Board.new(puzzle: Puzzle, routes: [Route]) -> Board {
-  var board = Board { period_count: puzzle.period_count(), cells: [] }
+  var board = Board {
+    period_count: puzzle.period_count(),
+    cells: [],
+    last_berths: puzzle.last_berths,
+  }
+
   for berth in 0..puzzle.berth_count {
     for open in puzzle.open {
       board.cells.push(if open.has(berth) { :nobody } else { :holder })
@@ -57,6 +62,10 @@ fn Board.routes(self, puzzle: Puzzle) -> List<Route> {
 fn Board.moves(self, puzzle: Puzzle) -> List<Place> {
   var places = List<Place>()
   for berth in 0..puzzle.berth_count {
+    if @at(berth, 0) is :visitor(boat) and @last_berths[boat] is some(last) and last != berth {
+      places.push(Place { berth, period: 0 })
+    }
+
     for period in 1..@period_count {
       :visitor(boat) = @at(berth, period) else continue
       if period > puzzle.spans[boat].start and @at(berth, period - 1) != :visitor(boat) {
@@ -84,9 +93,20 @@ inline fn stays_put(before: Occupant, after: Occupant) -> Int {
   Int(before is :visitor(_) and before == after)
 }
 
+// Whether the occupant is a boat that lay in the berth just before period 0.
+fn Board.began_in(self, occupant: Occupant, berth: Size) -> Int {
+  Int(occupant is :visitor(boat) and @last_berths[boat] == berth)
+}
+
+fn Board.cost_of_first_edge(self, a: Size, b: Size) -> Int {
+  (in_a, in_b) = (@at(a, 0), @at(b, 0))
+  @began_in(in_a, a) + @began_in(in_b, b) - @began_in(in_a, b) - @began_in(in_b, a)
+}
+
 // The moves that a trade adds, from -2 to 2, by starting or ending just before `period`.
 inline fn Board.cost_of_edge(self, a: Size, b: Size, period: Size) -> Int {
-  if period == 0 or period == @period_count { return 0 }
+  if period == 0 { return @cost_of_first_edge(a, b) }
+  if period == @period_count { return 0 }
 
   (a_before, a_after) = (@at(a, period - 1), @at(a, period))
   (b_before, b_after) = (@at(b, period - 1), @at(b, period))
@@ -110,7 +130,7 @@ fn Board.trade_around(
   edit rng: Rng,
 ) -> Trade {
   var left = period, start = period, start_cost = @cost_of_edge(a, b, period)
-  while start_cost > 0 and @can_trade(a, b, left - 1, fitting) {
+  while start_cost > 0 and left > 0 and @can_trade(a, b, left - 1, fitting) {
     left -= 1
     cost = @cost_of_edge(a, b, left)
     if cost < start_cost or (cost == start_cost and rng.below(2) == 0) {
@@ -144,7 +164,7 @@ fn pick_place(puzzle: Puzzle, moves: [Place], edit rng: Rng) -> Place {
 // Anneals from `routes` until it has done `work`, or is down to `goal` moves. It returns where it
 // ends up, which may be worse than where it began.
 pub fn anneal(puzzle: Puzzle, routes: [Route], goal: Int, work: Int, edit rng: Rng) -> List<Route> {
-  var board = Board(puzzle, routes), move_count = count_moves(routes), done = 0
+  var board = Board(puzzle, routes), move_count = puzzle.count_moves(routes), done = 0
   while done < work and move_count > goal {
     progress = F64(done) / F64(work)
     temperature = first_temperature + (last_temperature - first_temperature) * progress

@@ -2,7 +2,7 @@
 // branch settles whether one boat is in one pool in one period, and is given up as soon as the
 // relaxation shows that nothing in it can beat the best routes so far.
 import ./pools { Pools }
-import ./puzzle { Progress, Puzzle, count_moves }
+import ./puzzle { Progress, Puzzle }
 import ./relaxation { Decision, Relaxation, falling_pace }
 
 pub const passes_per_branch = 50
@@ -45,12 +45,12 @@ fn explore(
   claim progress.moves_needed == old progress.moves_needed
 
   var changes = relaxation.routes.map(route => List.filled(route.size, 0))
-  var previous = copy relaxation.routes, best = count_moves(progress.routes)
+  var previous = copy relaxation.routes, best = puzzle.count_moves(progress.routes)
   for pass in 0..passes_per_branch {
     bound = try relaxation.evaluate(puzzle, pools)
-    if relaxation.has_room(pools) and count_moves(relaxation.routes) < best {
+    if relaxation.has_room(pools) and pools.count_moves(relaxation.routes) < best {
       progress.routes = pools.choose_berths(puzzle, relaxation.routes)
-      best = count_moves(progress.routes)
+      best = puzzle.count_moves(progress.routes)
     }
 
     if bound >= best { return none }
@@ -94,11 +94,11 @@ spec fn is_in_any(layout: Layout, branches: [List<Decision>]) -> Bool {
 }
 
 // `done_with` has the path of each branch that was found to hold nothing better.
-fn finish(edit progress: Progress, done_with: ProofOnly<List<List<Decision>>>) {
+fn finish(puzzle: Puzzle, edit progress: Progress, done_with: ProofOnly<List<List<Decision>>>) {
   // The routes are only called the best if no branch was left out. Tests seldom notice one that is.
   proved require every layout: Layout { is_in_any(layout, done_with) }
 
-  progress.moves_needed = count_moves(progress.routes)
+  progress.moves_needed = puzzle.count_moves(progress.routes)
 }
 
 // Explores up to `branch_count` branches, depth first, and keeps any better routes. If that's all
@@ -120,7 +120,7 @@ pub fn search(
       is_in_any(layout, done_with) or is_in_branch(layout, path) or is_after(layout, path)
     }
 
-    if progress.is_finished() { return }
+    if progress.is_finished(puzzle) { return }
 
     var next = explore(puzzle, pools, edit relaxation, edit progress)
     spec done_with = if next is none { done_with + [path] } else { done_with }
@@ -132,7 +132,7 @@ pub fn search(
       }
 
       undone = path.pop() else {
-        finish(edit progress, proof_only(done_with))
+        finish(puzzle, edit progress, proof_only(done_with))
         return
       }
 

@@ -60,8 +60,8 @@ fn moves_between(before: [Size?], after: [Size?]) -> Int {
 // There has to be room for the bookings.
 pub fn fewest_moves(berths: [Berth], bookings: [Booking]) -> Int {
   // Each of last night's arrangements, with the fewest moves that lead to it.
-  var reached: List<(List<Size?>, Int)> = [(List<Size?>.filled(bookings.size, none), 0)]
-  for night in 0..=last_night {
+  var reached: List<(List<Size?>, Int)> = [(bookings.map(booking => booking.last_berth), 0)]
+  for night in (bookings.map(booking => booking.nights.start).min() else 0)..=last_night {
     reached = arrangements(berths, bookings, night).map(tonight => {
       totals = reached.map(((before, moves)) => moves + moves_between(before, tonight))
       (tonight, totals.min() else panic("there's room"))

@@ -1,6 +1,6 @@
 import random
 import ./examples {
-  booking, dimensions, held_berth, marina_in_rows, nights, small_marina, visitor_berth,
+  booking, dimensions, held_berth, in_port, marina_in_rows, nights, small_marina, visitor_berth,
 }
 import ./marina { Booking }
 import ./model
@@ -72,7 +72,9 @@ test "finds a plan with no moves that's hidden in a full marina" {
 fn placed_bookings(plan: Plan) -> List<Booking> {
   var placed = List<Booking>()
   for index, outcome in plan.outcomes {
-    if outcome is :placed(_) { placed.push(plan.marina.bookings[index]) }
+    last = outcome.stays().last() else continue
+    wanted = plan.marina.bookings[index]
+    placed.push(Booking { ..wanted, nights: nights(wanted.nights.start, last.nights.end) })
   }
 
   placed
@@ -165,4 +167,25 @@ test "whatever the previous plan says, the new one passes the check with the mod
   plan = solve(replanning.from_today(replan.marina, replan.previous, replan.today), 0).plan
   expect plan.outcomes.map(outcome => outcome.stays().sum(stay => stay.nights.count()))
     == replan.shares().map(share => Int(share.granted.size))
+}
+
+test "with boats in port, finds the fewest moves, or a range that has them" (seed: u32) {
+  replan = careless_replan(seed)
+  marina = replanning.from_today(replan.marina, replan.previous, replan.today)
+  answer = solve(marina, ample_work)
+  fewest = fewest_moves_by_model(answer.plan)
+  expect answer.plan.move_count() == fewest and answer.is_proved_best()
+
+  for work in [0, 10_000, a_little_work] {
+    hurried = solve(marina, work)
+    expect hurried.moves_needed <= fewest <= hurried.plan.move_count()
+  }
+}
+
+test "of two boats that shared a berth last night, one has to move, even to an identical berth" {
+  size = dimensions(10)
+  boat = in_port(booking(size, 0, 2), 1)
+  marina = Marina { berths: List.filled(3, visitor_berth(size)), bookings: [boat, boat] }
+  answer = solve(marina, ample_work)
+  expect answer.plan.move_count() == 1 and answer.is_proved_best()
 }

@@ -1,5 +1,4 @@
 import ./examples { marina_in_rows }
-import ./puzzle { count_moves }
 import ./search_parts { expect_safe, puzzles_of }
 
 test "a pool offers each boat and period just what its berths do" (seed: u32) {
@@ -32,7 +31,7 @@ test "no boat has to move within a pool" (seed: u32) {
     pool_routes = puzzle.first_routes().map(route => route.map(berth => pool_of(berth, pools)))
     routes = pools.choose_berths(puzzle, pool_routes)
     expect_safe(puzzle, routes)
-    expect count_moves(routes) == count_moves(pool_routes)
+    expect puzzle.count_moves(routes) == pools.count_moves(pool_routes)
   }
 }
 

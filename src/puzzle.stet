@@ -2,7 +2,7 @@
 // taken out. Its boats and periods are numbered from 0.
 import bitset { BitSet }
 import ./marina { Marina, Nights }
-import ./seating { Seating, Shift, fitting_berths, open_berths }
+import ./seating { Seating, fitting_berths, open_berths }
 import ./timeline { Span, Timeline }
 
 pub data Puzzle {
@@ -12,24 +12,32 @@ pub data Puzzle {
   bookings: List<Size>,   // for each boat, its position among the marina's bookings
   spans: List<Span>,      // for each boat, the periods of its stay
   fitting: List<BitSet>,  // for each boat, the berths that it fits
+  // For each boat, where it lay just before period 0, if it's in port. That berth may be gone.
+  last_berths: List<Size?>,
 }
 
 // Where a boat lies in each period of its stay.
 pub type Route = List<Size>
 
-pub fn count_moves(routes: [Route]) -> Int {
+// `starts` has where each boat lay before its route begins, if anywhere.
+pub fn count_moves_from(starts: [Size?], routes: [Route]) -> Int {
   var moves = 0
-  for route in routes {
+  for boat, route in routes {
+    moves += Int(starts[boat] is some(start) and route[0] != start)
     for step in 1..route.size { moves += Int(route[step] != route[step - 1]) }
   }
 
   moves
 }
 
+pub fn Puzzle.count_moves(self, routes: [Route]) -> Int { count_moves_from(@last_berths, routes) }
+
 // The best routes that were found for a puzzle, and a number of moves that no routes can beat.
 pub data Progress { routes: List<Route>, moves_needed: Int }
 
-pub fn Progress.is_finished(self) -> Bool { count_moves(@routes) == @moves_needed }
+pub fn Progress.is_finished(self, puzzle: Puzzle) -> Bool {
+  puzzle.count_moves(@routes) == @moves_needed
+}
 
 // The nights that were granted to the booking at a position.
 pub data Grant { booking: Size, nights: Nights }
@@ -49,6 +57,7 @@ pub fn split(marina: Marina, timeline: Timeline, accepted: [Grant]) -> List<Puzz
         bookings: [],
         spans: [],
         fitting: [],
+        last_berths: [],
       })
     }
 
@@ -59,9 +68,11 @@ pub fn split(marina: Marina, timeline: Timeline, accepted: [Grant]) -> List<Puzz
     }
 
     offset = puzzle.first_period
+    booking = marina.bookings[grant.booking]
     puzzle.bookings.push(grant.booking)
     puzzle.spans.push(Span { start: span.start - offset, end: span.end - offset })
-    puzzle.fitting.push(fitting_berths(marina.berths, marina.bookings[grant.booking]))
+    puzzle.fitting.push(fitting_berths(marina.berths, booking))
+    puzzle.last_berths.push(booking.last_berth)
   }
 
   puzzles
@@ -89,9 +100,7 @@ pub fn Puzzle.first_routes(self) -> List<Route> {
   for period, boats in @boats_by_period() {
     var seating = Seating(@berth_count, @open[period]), waiting = List<Size>()
     for boat in boats {
-      if routes[boat].last() is some(berth) and seating.open.has(berth) {
-        seating.apply([Shift { boat, berth }])
-      } else {
+      if not seating.offer(boat, routes[boat].last() else @last_berths[boat], @fitting) {
         waiting.push(boat)
       }
     }

@@ -108,8 +108,11 @@ simd fn take_cheapest(costs: [Cost], edit extras: [Extra]) -> Cost {
 
 // Finds the boat's cheapest route, and returns its bill, or none if it has no route.
 fn Relaxation.reroute(edit self, boat: Size, span: Span, pools: Pools) -> Int? {
-  // Row 0 of the extras is for before the boat arrives, and stays at 0.
+  // Row 0 of the extras is for before its first night. One in port has to pay to leave its pool.
   width = pools.count()
+  @extras[..width].fill(if pools.starts[boat] is none { 0 } else { move_price })
+  if pools.starts[boat] is some(start) and start < width { @extras[start] = 0 }
+
   var bill = 0
   for step in 0..span.end - span.start {
     row = step * width

@@ -1,7 +1,6 @@
 import random
 import ./examples { booking, dimensions, marina_in_rows, visitor_berth }
 import ./marina { Marina }
-import ./puzzle { count_moves }
 import ./row_model
 import ./search_parts { bookings_of, puzzles_of }
 
@@ -46,7 +45,8 @@ test "decisions that a plan follows never rule it out, at any prices" (seed: u32
 
     // The larger paces throw the prices from one end of their range to the other.
     for pace in [0.01, 0.1, 0.1, 0.1, 1.0, 1.0, 100.0, 1e9, 1e9, 1.0] {
-      expect relaxation.evaluate(puzzle, pools) is some(bound) and bound <= count_moves(routes)
+      expect relaxation.evaluate(puzzle, pools) is some(bound)
+        and bound <= puzzle.count_moves(routes)
       relaxation.adjust(pools, pace)
     }
   }

@@ -7,7 +7,7 @@ import random
 import ./annealing { anneal }
 import ./branching
 import ./pools { Pools }
-import ./puzzle { Progress, Puzzle, count_moves }
+import ./puzzle { Progress, Puzzle }
 import ./relaxation { Relaxation, work_per_pass }
 
 pub const work_per_second = 1_000_000_000
@@ -41,12 +41,15 @@ fn advance(puzzle: Puzzle, edit progress: Progress, work: Int, edit rng: random.
   work_to_anneal = work - (passes + branches * branching.passes_per_branch) * pass_work
 
   annealed = anneal(puzzle, progress.routes, progress.moves_needed, work_to_anneal, edit rng)
-  if count_moves(annealed) <= count_moves(progress.routes) { progress.routes = annealed }
-  if progress.is_finished() { return }
+  if puzzle.count_moves(annealed) <= puzzle.count_moves(progress.routes) {
+    progress.routes = annealed
+  }
+
+  if progress.is_finished(puzzle) { return }
 
   // Even one pass, at no prices, finds the moves that a boat would need if it were alone.
   var relaxation = Relaxation(puzzle, pools)
-  bound = relaxation.raise_bound(puzzle, pools, max(passes, 1), count_moves(progress.routes))
+  bound = relaxation.raise_bound(puzzle, pools, max(passes, 1), puzzle.count_moves(progress.routes))
   progress.moves_needed = max(progress.moves_needed, bound)
 
   branching.search(puzzle, pools, relaxation, branches, edit progress)
@@ -59,7 +62,7 @@ pub fn run(puzzles: [Puzzle], work: Work) -> List<Progress> {
   loop {
     var unfinished = List<Size>()
     for index, each in progress {
-      if not each.is_finished() { unfinished.push(index) }
+      if not each.is_finished(puzzles[index]) { unfinished.push(index) }
     }
 
     if unfinished.is_empty() { return progress }

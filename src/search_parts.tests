@@ -9,8 +9,14 @@ pub fn puzzles_of(marina: Marina) -> List<Puzzle> {
   split(marina, timeline, admission.grants(marina, admission.refusals(marina, timeline)))
 }
 
+// Each has just the nights that it was granted.
 pub fn bookings_of(puzzle: Puzzle, marina: Marina) -> List<Booking> {
-  puzzle.bookings.map(index => marina.bookings[index])
+  timeline = Timeline(marina)
+  List.filled_by(puzzle.bookings.size, boat => {
+    var booking = copy marina.bookings[puzzle.bookings[boat]]
+    booking.nights.end = timeline.nights(puzzle.first_period + puzzle.spans[boat].end - 1).end
+    booking
+  })
 }
 
 pub fn expect_safe(puzzle: Puzzle, routes: [Route]) {

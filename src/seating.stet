@@ -32,6 +32,14 @@ pub fn Seating.apply(edit self, chain: [Shift]) {
   for shift in chain { @occupants[shift.berth] = shift.boat }
 }
 
+// Gives the boat the berth, if there's one and it's open, empty and large enough.
+pub fn Seating.offer(edit self, boat: Size, wanted: Size?, fitting: [BitSet]) -> Bool {
+  berth = wanted else return false
+  is_usable = @open.has(berth) and fitting[boat].has(berth) and @occupants[berth] is none
+  if is_usable { @occupants[berth] = boat }
+  is_usable
+}
+
 // Searches breadth first for a chain of boats that can each give way to the one before, and ends at
 // an empty berth. `fitting` has the berths that each boat fits.
 pub fn Seating.make_room(self, newcomer: Size, fitting: [BitSet]) -> List<Shift>? {
