@@ -58,7 +58,7 @@ data LostOutput { cause: io.Error }
 // and the file is only replaced once all of the plan is out.
 fn print_and_save(answer: Answer, file: cli.File) -> u8 {
   io.save_with(file.path(), add => {
-    add(spells.csv_text(spells.to_save(answer.plan)))
+    add(spells.csv_text(spells.to_save(answer.plan, [])))
 
     // With a closed pipe, `with_stdout` would end the program and leave the unfinished file behind.
     report.write(answer, bytes => io.write_stdout(bytes)) catch e { fail LostOutput { cause: e } }
