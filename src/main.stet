@@ -2,12 +2,14 @@
 import cli
 import io
 import system
+import time
 import ./input
 import ./marina { Marina }
 import ./planner { Answer }
+import ./replanning
 import ./report
 import ./search
-import ./spells
+import ./spells { Spell }
 
 // Plans visitors' berths, night by night, with as few moves as possible.
 data Options {
@@ -17,14 +19,18 @@ data Options {
   absences: cli.File?,          // CSV with the columns berth, leaves and returns
   effort: search.Seconds = 10,  // roughly the most seconds to spend looking for fewer moves
   save: cli.File?,              // also write the plan to this file, as CSV
-}
+  previous: cli.File?,          // a saved plan to carry on from
+  today: time.Date?,            // the first night to plan, when carrying on
+} where (previous is none) == (today is none), "--previous and --today have to be given together"
 
 Options is cli.Cli {
   berths as "BERTHS",
   bookings as "BOOKINGS",
   absences as "--absences FILE",
   effort as "--effort SECONDS",
-  save as "--save FILE"
+  save as "--save FILE",
+  previous as "--previous FILE",
+  today as "--today DATE"
 }
 
 data BadInput { message: Text }
@@ -34,13 +40,17 @@ fn read_file<T: Owned>(file: cli.File, parse: fn(Str) -> T fails input.Mistake) 
   parse(text) catch mistake { fail BadInput { message: "{file}: {mistake.message}" } }
 }
 
-fn read_marina(options: Options) -> Marina {
+// Returns what's to be planned, and the rows of the previous plan if there is one.
+fn read_marina(options: Options) -> (Marina, List<Spell>) {
   var berths = read_file(options.berths, input.read_berths)
   if options.absences is some(file) {
     read_file(file, text => input.read_absences(text, edit berths))
   }
 
-  Marina { berths, bookings: read_file(options.bookings, input.read_bookings) }
+  marina = Marina { berths, bookings: read_file(options.bookings, input.read_bookings) }
+  (some(file), some(today)) = (options.previous, options.today) else return (marina, [])
+  previous = read_file(file, text => input.read_spells(text, marina))
+  (replanning.from_today(marina, previous, today.day_number()), previous)
 }
 
 // A path that can't be looked at is left to fail when it's saved.
@@ -56,9 +66,9 @@ data LostOutput { cause: io.Error }
 
 // The plan is printed in the middle of the save. So nothing is printed if the file can't be begun,
 // and the file is only replaced once all of the plan is out.
-fn print_and_save(answer: Answer, file: cli.File) -> u8 {
+fn print_and_save(answer: Answer, previous: [Spell], file: cli.File) -> u8 {
   io.save_with(file.path(), add => {
-    add(spells.csv_text(spells.to_save(answer.plan, [])))
+    add(spells.csv_text(spells.to_save(answer.plan, previous)))
 
     // With a closed pipe, `with_stdout` would end the program and leave the unfinished file behind.
     report.write(answer, bytes => io.write_stdout(bytes)) catch e { fail LostOutput { cause: e } }
@@ -95,9 +105,14 @@ fn main() -> u8 {
     return report_error(2, "--save names the berths, bookings or absences file")
   }
 
-  marina = read_marina(options) catch e { return report_error(2, e.message) }
+  (marina, previous) = read_marina(options) catch e { return report_error(2, e.message) }
   answer = planner.solve(marina, options.effort * search.work_per_second)
-  exit_code = if options.save is some(file) { print_and_save(answer, file) } else { print(answer) }
+  exit_code = if options.save is some(file) {
+    print_and_save(answer, previous, file)
+  } else {
+    print(answer)
+  }
+
   if exit_code != 0 { return exit_code }
 
   // The plan ends with this too, but it may have gone to a file.

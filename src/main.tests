@@ -201,3 +201,364 @@ test "the plan isn't saved over the berths, the bookings or the absences" with s
     expect run.exit_code == 2 and run.stdout == "" and scenarios.read_file_bytes(name) == before
   })
 }
+
+fn printed(arguments: Str) -> Text {
+  run = run_command(arguments)
+  expect run.exit_code == 0 and run.stderr == ""
+  run.stdout
+}
+
+test "carries on from a saved plan, and saves over it" with scenarios {
+  with_tool(() => {
+    write_file(
+      "berths.csv",
+      """
+        berth,length,beam,draft,holder
+        V1,10,3.5,1.8,
+        V2,14,4.5,2.4,
+        """,
+    )
+    write_file(
+      "bookings.csv",
+      """
+        booking,boat,arrives,departs,length,beam,draft
+        1,Tern,2027-07-01,2027-07-03,9,3,1.5
+        2,Skua,2027-07-02,2027-07-06,9,3,1.5
+        3,Petrel,2027-07-01,2027-07-02,13,4.2,2.1
+        """,
+    )
+    write_file(
+      "later.csv",
+      """
+        booking,boat,arrives,departs,length,beam,draft
+        1,Tern,2027-07-01,2027-07-03,9,3,1.5
+        2,Skua,2027-07-02,2027-07-06,9,3,1.5
+        3,Petrel,2027-07-01,2027-07-02,13,4.2,2.1
+        4,Puffin,2027-07-03,2027-07-05,13,4.2,2.1
+        """,
+    )
+
+    expect printed("berths.csv bookings.csv --save plan.csv") == """
+      Night of Thu 2027-07-01
+        V1  Tern (1)    arrives
+        V2  Petrel (3)  arrives, last night
+
+      Night of Fri 2027-07-02
+        V1  Tern (1)  last night
+        V2  Skua (2)  arrives
+
+      Night of Sat 2027-07-03
+        V2  Skua (2)
+
+      Night of Sun 2027-07-04
+        V2  Skua (2)
+
+      Night of Mon 2027-07-05
+        V2  Skua (2)  last night
+
+      Placed 3 of 3 bookings, with 0 moves.
+
+      """
+
+    expect printed("berths.csv later.csv --previous plan.csv --today 2027-07-03 --save plan.csv")
+      == """
+        Night of Sat 2027-07-03
+          V1  Skua (2)    MOVES from V2
+          V2  Puffin (4)  arrives
+
+        Night of Sun 2027-07-04
+          V1  Skua (2)
+          V2  Puffin (4)  last night
+
+        Night of Mon 2027-07-05
+          V1  Skua (2)  last night
+
+        Moves
+          Sat 2027-07-03  Skua (2)  from V2 to V1
+
+        Changes
+          Sat 2027-07-03  Skua (2)    was V2, now V1
+          Sat 2027-07-03  Puffin (4)  was not placed, now V2
+
+        Placed 2 of 2 bookings, with 1 move.
+        No plan for the placed bookings has fewer moves.
+
+        """
+
+    expect printed("berths.csv later.csv --previous plan.csv --today 2027-07-03 --save plan.csv")
+      == """
+        Night of Sat 2027-07-03
+          V1  Skua (2)    MOVES from V2
+          V2  Puffin (4)  arrives
+
+        Night of Sun 2027-07-04
+          V1  Skua (2)
+          V2  Puffin (4)  last night
+
+        Night of Mon 2027-07-05
+          V1  Skua (2)  last night
+
+        Moves
+          Sat 2027-07-03  Skua (2)  from V2 to V1
+
+        Placed 2 of 2 bookings, with 1 move.
+        No plan for the placed bookings has fewer moves.
+
+        """
+
+    expect scenarios.read_file("plan.csv") == """
+      booking,berth,from,to
+      1,V1,2027-07-01,2027-07-03
+      3,V2,2027-07-01,2027-07-02
+      2,V2,2027-07-02,2027-07-03
+      2,V1,2027-07-03,2027-07-06
+      4,V2,2027-07-03,2027-07-05
+
+      """
+  })
+}
+
+test "a promise outranks a new booking, and one that's overdue is refused" with scenarios {
+  with_tool(() => {
+    write_file(
+      "berths.csv",
+      """
+        berth,length,beam,draft,holder
+        V1,10,3.5,1.8,
+        """,
+    )
+    write_file(
+      "bookings.csv",
+      """
+        booking,boat,arrives,departs,length,beam,draft
+        2,Skua,2027-07-04,2027-07-07,9,3,1.5
+        3,Petrel,2027-07-06,2027-07-08,9,3,1.5
+        4,Puffin,2027-07-01,2027-07-03,9,3,1.5
+        5,Auk,2027-07-02,2027-07-05,9,3,1.5
+        6,Fulmar,2027-07-04,2027-07-05,9,3,1.5
+        """,
+    )
+    write_file(
+      "plan.csv",
+      """
+        booking,berth,from,to
+        4,V1,2027-07-01,2027-07-03
+        1,V1,2027-07-03,2027-07-06
+        3,V1,2027-07-06,2027-07-08
+        """,
+    )
+
+    expect printed("berths.csv bookings.csv --previous plan.csv --today 2027-07-03") == """
+      Night of Sun 2027-07-04
+        V1  Fulmar (6)  arrives, last night
+
+      Night of Tue 2027-07-06
+        V1  Petrel (3)  arrives
+
+      Night of Wed 2027-07-07
+        V1  Petrel (3)  last night
+
+      Changes
+        Sun 2027-07-04  Fulmar (6)  was not placed, now V1
+
+      Not placed
+        Skua (2), arriving 2027-07-04 and departing 2027-07-07
+          Earlier bookings need every open berth that it fits on the night of 2027-07-06.
+        Auk (5), arriving 2027-07-02 and departing 2027-07-05
+          It was due before today, and had no berth last night.
+
+      Placed 2 of 4 bookings, with 0 moves.
+
+      """
+  })
+}
+
+test "an extension gives way to promised nights" with scenarios {
+  with_tool(() => {
+    write_file(
+      "berths.csv",
+      """
+        berth,length,beam,draft,holder
+        V1,10,3.5,1.8,
+        V2,14,4.5,2.4,
+        """,
+    )
+    write_file(
+      "bookings.csv",
+      """
+        booking,boat,arrives,departs,length,beam,draft
+        1,Tern,2027-07-01,2027-07-07,9,3,1.5
+        2,Skua,2027-07-01,2027-07-04,13,4.2,2.1
+        3,Petrel,2027-07-05,2027-07-06,9,3,1.5
+        4,Puffin,2027-07-03,2027-07-06,13,4.2,2.1
+        """,
+    )
+    write_file(
+      "plan.csv",
+      """
+        booking,berth,from,to
+        1,V1,2027-07-01,2027-07-03
+        2,V2,2027-07-01,2027-07-03
+        4,V2,2027-07-03,2027-07-06
+        3,V1,2027-07-05,2027-07-06
+        """,
+    )
+
+    expect printed("berths.csv bookings.csv --previous plan.csv --today 2027-07-03") == """
+      Night of Sat 2027-07-03
+        V1  Tern (1)
+        V2  Puffin (4)  arrives
+
+      Night of Sun 2027-07-04
+        V1  Tern (1)    last night
+        V2  Puffin (4)
+
+      Night of Mon 2027-07-05
+        V1  Petrel (3)  arrives, last night
+        V2  Puffin (4)  last night
+
+      Changes
+        Sat 2027-07-03  Tern (1)  was not placed, now V1
+
+      Cut short
+        Tern (1) has to leave on 2027-07-05, not 2027-07-07
+          Earlier bookings need every open berth that it fits on the night of 2027-07-05.
+
+      Not placed
+        Skua (2), arriving 2027-07-01 and departing 2027-07-04
+          Earlier bookings need every open berth that it fits on the night of 2027-07-03.
+
+      Placed 3 of 4 bookings, with 0 moves.
+
+      """
+  })
+}
+
+test "a berth that's gone, and a holder who returns early" with scenarios {
+  with_tool(() => {
+    write_file(
+      "berths.csv",
+      """
+        berth,length,beam,draft,holder
+        V1,10,3.5,1.8,
+        P1,12,4,2,Ada
+        """,
+    )
+    write_file(
+      "absences.csv",
+      """
+        berth,leaves,returns
+        P1,2027-07-01,2027-07-05
+        """,
+    )
+    write_file(
+      "bookings.csv",
+      """
+        booking,boat,arrives,departs,length,beam,draft
+        1,Tern,2027-07-04,2027-07-06,11,3.8,1.9
+        2,Skua,2027-07-01,2027-07-07,11,3.8,1.9
+        3,Petrel,2027-07-02,2027-07-04,9,3,1.5
+        """,
+    )
+    write_file(
+      "plan.csv",
+      """
+        booking,berth,from,to
+        2,P1,2027-07-01,2027-07-07
+        3,V9,2027-07-02,2027-07-04
+        1,V9,2027-07-04,2027-07-06
+        """,
+    )
+
+    expect printed(
+      "berths.csv bookings.csv --absences absences.csv --previous plan.csv --today 2027-07-03"
+    ) == """
+      Night of Sat 2027-07-03
+        V1  Petrel (3)  MOVES from V9, last night
+        P1  Skua (2)    lent by Ada
+
+      Night of Sun 2027-07-04
+        P1  Skua (2)  last night, lent by Ada
+
+      Moves
+        Sat 2027-07-03  Petrel (3)  from V9 to V1
+
+      Changes
+        Sat 2027-07-03  Petrel (3)  was V9, now V1
+        Sun 2027-07-04  Tern (1)    was V9, now not placed
+        Mon 2027-07-05  Skua (2)    was P1, now not placed
+
+      Cut short
+        Skua (2) has to leave on 2027-07-05, not 2027-07-07
+          It only fits berths whose holders aren't away on the night of 2027-07-05.
+
+      Not placed
+        Tern (1), arriving 2027-07-04 and departing 2027-07-06
+          It only fits berths whose holders aren't away on the night of 2027-07-05.
+          Earlier bookings need every open berth that it fits on the night of 2027-07-04.
+
+      Placed 2 of 3 bookings, with 1 move.
+      No plan for the placed bookings has fewer moves.
+
+      """
+  })
+}
+
+test "rows of the previous plan that overlap for one booking are a mistake" with scenarios {
+  with_tool(() => {
+    rows = "booking,berth,from,to\n1,V1,2027-07-01,2027-07-04\n1,V2,2027-07-03,2027-07-05\n"
+    write_file("plan.csv", rows)
+    run = run_command("berths bookings --previous plan.csv --today 2027-07-02 --save plan.csv")
+    expect run == CommandResult {
+      exit_code: 2,
+      stderr: "berth-planner: plan.csv: two rows for booking 1 overlap, on line 3\n",
+    }
+
+    expect scenarios.read_file("plan.csv") == rows
+  })
+}
+
+test "--previous and --today need each other, a file and a real date" with scenarios {
+  with_tool(() => {
+    write_file("plan", "booking,berth,from,to\n")
+    options = each(
+      "--previous plan",
+      "--today 2027-07-02",
+      "--previous plan --today 2027-02-30",
+      "--previous missing --today 2027-07-02",
+    )
+
+    run = run_command("berths bookings {options}")
+    expect run.exit_code == 2 and run.stdout == ""
+  })
+}
+
+test "today may be at either end of the calendar" with scenarios {
+  with_tool(() => {
+    _ = printed("berths bookings --save plan")
+    saved = scenarios.read_file("plan")
+    expect printed("berths bookings --previous plan --today 9999-12-31 --save plan")
+      == "Placed 0 of 0 bookings, with 0 moves.\n"
+    expect scenarios.read_file("plan") == saved
+    expect printed("berths bookings --previous plan --today 0000-01-01")
+      == printed("berths bookings")
+  })
+}
+
+test "names from a previous plan can't send codes to the terminal either" with scenarios {
+  with_tool(() => {
+    write_file("berths", berths_header + "V1,10,3,2,\n")
+    write_file(
+      "bookings",
+      bookings_header
+        + "1,\u{1b}[2J,2027-07-01,2027-07-09,9,3,2\n2,Auk,2027-07-04,2027-07-05,9,3,2",
+    )
+    write_file(
+      "plan",
+      "booking,berth,from,to\n1,\u{1b}[2J,2027-07-01,2027-07-04\n2,V1,2027-07-04,2027-07-05",
+    )
+
+    text = printed("berths bookings --previous plan --today 2027-07-02")
+    expect text.contains("Changes") and text.contains("Cut short") and not text.contains("\u{1b}")
+  })
+}

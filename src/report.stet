@@ -2,7 +2,7 @@
 import printf
 import time
 import unicode
-import ./marina { Berth, Booking, Dimensions, Measure, Night, Nights, Stay }
+import ./marina { Berth, Booking, Dimensions, Marina, Measure, Night, Nights, Stay, berth_during }
 import ./plan { Plan, Refusal }
 import ./planner { Answer }
 
@@ -24,10 +24,15 @@ fn indented_table(rows: [List<Text>]) -> Text {
 fn entries_by_date(plan: Plan) -> List<Entry> {
   var entries = List<Entry>()
   for booking, outcome in plan.outcomes {
-    :placed(stays) = outcome else continue
-    for index, stay in stays {
-      moved_from: Size? = if index > 0 { stays[index - 1].berth } else { none }
-      entries.push(Entry { booking, stay, moved_from })
+    var before = plan.marina.bookings[booking].last_berth
+    for stay in outcome.stays() {
+      entries.push(Entry {
+        booking,
+        stay,
+        moved_from: if before == stay.berth { none } else { before },
+      })
+
+      before = stay.berth
     }
   }
 
@@ -39,12 +44,12 @@ fn night_row(plan: Plan, entry: Entry, night: Night) -> List<Text> {
   berth = plan.marina.berths[entry.stay.berth]
   booking = plan.marina.bookings[entry.booking]
   var notes = List<Text>()
-  if night == booking.nights.start { notes.push("arrives") }
+  if night == booking.arrival() { notes.push("arrives") }
   if night == entry.stay.nights.start and entry.moved_from is some(previous) {
-    notes.push("MOVES from {plan.marina.berths[previous].name}")
+    notes.push("MOVES from {plan.marina.berth_name(previous)}")
   }
 
-  if night + 1 == booking.nights.end { notes.push("last night") }
+  if night + 1 == plan.outcomes[entry.booking].leaving_day(booking) { notes.push("last night") }
   if berth.holder is some(holder) { notes.push("lent by {holder.name}") }
 
   var row: List<Text> = [berth.name, booking_title(booking)]
@@ -72,12 +77,44 @@ fn write_nights<E>(plan: Plan, entries: [Entry], add: fn([u8]) fails E) {
 }
 
 fn move_row(plan: Plan, entry: Entry) -> List<Text>? {
-  previous = plan.marina.berths[try entry.moved_from]
+  previous = plan.marina.berth_name(try entry.moved_from)
   [
     day_title(entry.stay.nights.start),
     booking_title(plan.marina.bookings[entry.booking]),
-    "from {previous.name} to {plan.marina.berths[entry.stay.berth].name}",
+    "from {previous} to {plan.marina.berths[entry.stay.berth].name}",
   ]
+}
+
+// The booking's first night on which its berth, or its lack of one, isn't as in the previous plan.
+fn first_change(booking: Booking, stays: [Stay]) -> Night? {
+  var edges: List<Night> = [booking.nights.start]
+  for stay in booking.previous + stays { edges.extend([stay.nights.start, stay.nights.end]) }
+
+  edges
+    .filter(night => {
+      booking.nights.has(night)
+        and berth_during(booking.previous, night) != berth_during(stays, night)
+    })
+    .min()
+}
+
+fn place_on(night: Night, stays: [Stay], marina: Marina) -> Text {
+  marina.berth_name(berth_during(stays, night) else return "not placed")
+}
+
+fn change_rows(plan: Plan) -> List<List<Text>> {
+  if plan.marina.today is none { return [] }
+
+  var changes = List<(Night, List<Text>)>()
+  for index, booking in plan.marina.bookings {
+    stays = plan.outcomes[index].stays()
+    night = first_change(booking, stays) else continue
+    (was, now) =
+      (place_on(night, booking.previous, plan.marina), place_on(night, stays, plan.marina))
+    changes.push((night, [day_title(night), booking_title(booking), "was {was}, now {now}"]))
+  }
+
+  changes.sorted_by(((night, _)) => night).map(((_, row)) => row)
 }
 
 fn nights_text(list: [Nights]) -> Text {
@@ -129,7 +166,7 @@ fn size_reasons(boat: Dimensions, berths: [Berth]) -> List<Text> {
   reasons
 }
 
-fn refusal_text(booking: Booking, refusal: Refusal, berths: [Berth]) -> Text {
+fn reason_lines(booking: Booking, refusal: Refusal, berths: [Berth]) -> Text {
   var reasons = List<Text>()
   match refusal {
     :overdue => reasons.push("It was due before today, and had no berth last night.")
@@ -145,9 +182,30 @@ fn refusal_text(booking: Booking, refusal: Refusal, berths: [Berth]) -> Text {
     }
   }
 
-  title = printf.replace_control_chars(booking_title(booking))
-  "  {title}, arriving {date(booking.nights.start)} and departing {date(booking.nights.end)}\n"
-    + reasons.map(reason => "    {reason}\n").join("")
+  reasons.map(reason => "    {reason}\n").join("")
+}
+
+// The sections on stays that are cut short and bookings that aren't placed.
+fn write_refusals<E>(plan: Plan, add: fn([u8]) fails E) {
+  var cut_short = "", not_placed = ""
+  for index, outcome in plan.outcomes {
+    refusal = outcome.refusal() else continue
+    booking = plan.marina.bookings[index]
+    title = printf.replace_control_chars(booking_title(booking))
+    (departs, reasons) =
+      (date(booking.nights.end), reason_lines(booking, refusal, plan.marina.berths))
+    if outcome is :cut_short(_, _) {
+      leaves = date(outcome.leaving_day(booking))
+      cut_short.add("  {title} has to leave on {leaves}, not {departs}\n{reasons}")
+    } else {
+      not_placed.add(
+        "  {title}, arriving {date(booking.arrival())} and departing {departs}\n{reasons}"
+      )
+    }
+  }
+
+  if not cut_short.is_empty() { add("Cut short\n{cut_short}\n") }
+  if not not_placed.is_empty() { add("Not placed\n{not_placed}\n") }
 }
 
 pub fn warning(answer: Answer) -> Text? {
@@ -163,7 +221,7 @@ pub fn warning(answer: Answer) -> Text? {
 
 fn summary(answer: Answer) -> Text {
   outcomes = answer.plan.outcomes
-  placed = outcomes.count(outcome => outcome is :placed(_))
+  placed = outcomes.count(outcome => outcome is not :refused(_))
   moves = answer.plan.move_count()
   verdict = match warning(answer) {
     some(text) => "WARNING: {text}\n"
@@ -184,12 +242,9 @@ pub fn write<E>(answer: Answer, add: fn([u8]) fails E) {
   moves = entries.filter_map(entry => move_row(plan, entry))
   if not moves.is_empty() { add("Moves\n{indented_table(moves)}\n") }
 
-  var refusals = ""
-  for index, outcome in plan.outcomes {
-    :refused(refusal) = outcome else continue
-    refusals.add(refusal_text(plan.marina.bookings[index], refusal, plan.marina.berths))
-  }
+  changes = change_rows(plan)
+  if not changes.is_empty() { add("Changes\n{indented_table(changes)}\n") }
 
-  if not refusals.is_empty() { add("Not placed\n{refusals}\n") }
+  write_refusals(plan, add)
   add(summary(answer))
 }
