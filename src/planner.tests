@@ -5,7 +5,6 @@ import ./examples {
 import ./marina { Booking }
 import ./model
 import ./replan_model { careless_replan }
-import ./replanning
 import ./row_model
 
 const a_little_work = 1_000_000
@@ -164,20 +163,19 @@ test "whatever the previous plan says, the new one passes the check with the mod
   seed: u32,
 ) {
   replan = careless_replan(seed)
-  plan = solve(replanning.from_today(replan.marina, replan.previous, replan.today), 0).plan
+  plan = replan.solve(0).plan
   expect plan.outcomes.map(outcome => outcome.stays().sum(stay => stay.nights.count()))
     == replan.shares().map(share => Int(share.granted.size))
 }
 
 test "with boats in port, finds the fewest moves, or a range that has them" (seed: u32) {
   replan = careless_replan(seed)
-  marina = replanning.from_today(replan.marina, replan.previous, replan.today)
-  answer = solve(marina, ample_work)
+  answer = replan.solve(ample_work)
   fewest = fewest_moves_by_model(answer.plan)
   expect answer.plan.move_count() == fewest and answer.is_proved_best()
 
   for work in [0, 10_000, a_little_work] {
-    hurried = solve(marina, work)
+    hurried = replan.solve(work)
     expect hurried.moves_needed <= fewest <= hurried.plan.move_count()
   }
 }

@@ -1,7 +1,7 @@
 // The problem of berthing some accepted bookings with few moves, with names, dates and dimensions
 // taken out. Its boats and periods are numbered from 0.
 import bitset { BitSet }
-import ./marina { Marina, Nights }
+import ./marina { Booking, Marina, Nights, berth_during }
 import ./seating { Seating, fitting_berths, open_berths }
 import ./timeline { Span, Timeline }
 
@@ -14,6 +14,9 @@ pub data Puzzle {
   fitting: List<BitSet>,  // for each boat, the berths that it fits
   // For each boat, where it lay just before period 0, if it's in port. That berth may be gone.
   last_berths: List<Size?>,
+  // For each boat, its promised berths, which are for the first periods of its stay. It's empty if
+  // the boat couldn't have them all even if it were alone, since they change whatever is done.
+  promised: List<Route>,
 }
 
 // Where a boat lies in each period of its stay.
@@ -32,6 +35,17 @@ pub fn count_moves_from(starts: [Size?], routes: [Route]) -> Int {
 
 pub fn Puzzle.count_moves(self, routes: [Route]) -> Int { count_moves_from(@last_berths, routes) }
 
+pub fn Puzzle.is_changed(self, boat: Size, route: Route) -> Bool {
+  route[..@promised[boat].size] != @promised[boat][..]
+}
+
+// What makes some routes better than others: fewer moves, and then fewer boats with changed berths.
+pub fn Puzzle.score(self, routes: [Route]) -> (Int, Int) {
+  var changed = 0
+  for boat, route in routes { changed += Int(@is_changed(boat, route)) }
+  (@count_moves(routes), changed)
+}
+
 // The best routes that were found for a puzzle, and a number of moves that no routes can beat.
 pub data Progress { routes: List<Route>, moves_needed: Int }
 
@@ -41,6 +55,22 @@ pub fn Progress.is_finished(self, puzzle: Puzzle) -> Bool {
 
 // The nights that were granted to the booking at a position.
 pub data Grant { booking: Size, nights: Nights }
+
+fn promised_berths(booking: Booking, span: Span, marina: Marina, timeline: Timeline) -> Route {
+  var route = Route()
+  for period in span.start..span.end {
+    nights = timeline.nights(period)
+    if booking.step_on(nights.start) is :unpromised { break }
+
+    position =
+      berth_during(booking.previous, nights.start) else panic("a promised night has a berth")
+    berth = marina.berths.get(position) else return []
+    if not booking.dimensions.fits_in(berth.limits) or not berth.is_open(nights) { return [] }
+    route.push(position)
+  }
+
+  route
+}
 
 // Splits the accepted bookings at each morning that no visitor stays through. What happens on one
 // side of it can't cause a move on the other, and small puzzles are far easier to solve.
@@ -58,6 +88,7 @@ pub fn split(marina: Marina, timeline: Timeline, accepted: [Grant]) -> List<Puzz
         spans: [],
         fitting: [],
         last_berths: [],
+        promised: [],
       })
     }
 
@@ -73,6 +104,7 @@ pub fn split(marina: Marina, timeline: Timeline, accepted: [Grant]) -> List<Puzz
     puzzle.spans.push(Span { start: span.start - offset, end: span.end - offset })
     puzzle.fitting.push(fitting_berths(marina.berths, booking))
     puzzle.last_berths.push(booking.last_berth)
+    puzzle.promised.push(promised_berths(booking, span, marina, timeline))
   }
 
   puzzles
@@ -93,13 +125,21 @@ pub fn Puzzle.boats_by_period(self) -> List<List<Size>> {
   boats
 }
 
-// A first answer, with no looking ahead: a boat stays put until its berth's holder returns, or
-// another boat needs the berth.
+// A first answer, with no looking ahead: a boat goes to its promised berth, or else stays put until
+// its berth's holder returns or another boat needs the berth. So if the previous plan is still safe
+// and covers the same nights, this is it.
 pub fn Puzzle.first_routes(self) -> List<Route> {
   var routes = List.filled(@spans.size, Route())
   for period, boats in @boats_by_period() {
     var seating = Seating(@berth_count, @open[period]), waiting = List<Size>()
+    var unpromised = List<Size>()
     for boat in boats {
+      if not seating.offer(boat, @promised[boat].get(routes[boat].size), @fitting) {
+        unpromised.push(boat)
+      }
+    }
+
+    for boat in unpromised {
       if not seating.offer(boat, routes[boat].last() else @last_berths[boat], @fitting) {
         waiting.push(boat)
       }

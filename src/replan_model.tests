@@ -4,7 +4,9 @@ import random
 import ./examples { last_night, nights, small_marina }
 import ./marina { Booking, Marina }
 import ./model
-import ./spells { Spell }
+import ./planner { Answer }
+import ./replanning
+import ./spells { Spell, to_save }
 
 // The marina has whole bookings, as they were read.
 pub data Replan { marina: Marina, previous: List<Spell>, today: Int }
@@ -32,6 +34,24 @@ pub fn careless_replan(seed: u32) -> Replan {
 
   rng.shuffle(edit previous)
   Replan { marina, previous, today: rng.between(0, 5) }
+}
+
+// A previous plan that the planner made, before some of the bookings came in or were extended.
+pub fn usual_replan(seed: u32) -> Replan {
+  var rng = random.new(Int(seed) + 1)
+  marina = named(small_marina(seed))
+  var before = Marina { ..marina, bookings: marina.bookings.filter(_ => rng.chance(0.7)) }
+  for edit booking in before.bookings {
+    if booking.nights.count() > 1 and rng.chance(0.2) { booking.nights.end -= 1 }
+  }
+
+  rng.shuffle(edit before.berths)
+  previous = to_save(planner.solve(before, 10_000).plan, [])
+  Replan { marina, previous, today: rng.between(0, 3) }
+}
+
+pub fn Replan.solve(self, work: Int) -> Answer {
+  planner.solve(replanning.from_today(@marina, @previous, @today), work)
 }
 
 pub fn Replan.bookings_left(self) -> List<Booking> {

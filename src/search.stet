@@ -7,6 +7,7 @@ import random
 import ./annealing { anneal }
 import ./branching
 import ./pools { Pools }
+import ./promises
 import ./puzzle { Progress, Puzzle }
 import ./relaxation { Relaxation, work_per_pass }
 
@@ -41,10 +42,7 @@ fn advance(puzzle: Puzzle, edit progress: Progress, work: Int, edit rng: random.
   work_to_anneal = work - (passes + branches * branching.passes_per_branch) * pass_work
 
   annealed = anneal(puzzle, progress.routes, progress.moves_needed, work_to_anneal, edit rng)
-  if puzzle.count_moves(annealed) <= puzzle.count_moves(progress.routes) {
-    progress.routes = annealed
-  }
-
+  if puzzle.score(annealed) <= puzzle.score(progress.routes) { progress.routes = annealed }
   if progress.is_finished(puzzle) { return }
 
   // Even one pass, at no prices, finds the moves that a boat would need if it were alone.
@@ -56,7 +54,7 @@ fn advance(puzzle: Puzzle, edit progress: Progress, work: Int, edit rng: random.
 }
 
 // Returns the progress on each puzzle, once they're all finished or `work` is used up.
-pub fn run(puzzles: [Puzzle], work: Work) -> List<Progress> {
+fn reduce_moves(puzzles: [Puzzle], work: Work) -> List<Progress> {
   var progress = puzzles.map(puzzle => Progress { routes: puzzle.first_routes(), moves_needed: 0 })
   var rng = random.new(1), work_left: Int = work, rate = first_round_work
   loop {
@@ -80,4 +78,11 @@ pub fn run(puzzles: [Puzzle], work: Work) -> List<Progress> {
     work_left -= rate * size
     rate *= round_growth
   }
+}
+
+// Looks for the fewest moves, and then for the fewest changes to promised berths.
+pub fn run(puzzles: [Puzzle], work: Work) -> List<Progress> {
+  var progress = reduce_moves(puzzles, work)
+  for index, puzzle in puzzles { promises.give_back(puzzle, edit progress[index].routes) }
+  progress
 }

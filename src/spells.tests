@@ -1,8 +1,6 @@
 import ./examples { last_night, nights }
 import ./marina { berth_during }
-import ./planner
 import ./replan_model { careless_replan }
-import ./replanning
 
 fn spell(booking: Text, berth: Text, start: Int, end: Int) -> Spell {
   Spell { booking, berth, nights: nights(start, end) }
@@ -30,8 +28,7 @@ fn berths_on(spells: [Spell], booking: Str, night: Int) -> List<Text> {
 
 test "saves the previous plan before today, and the new one from then on" (seed: u32) {
   replan = careless_replan(seed)
-  marina = replanning.from_today(replan.marina, replan.previous, replan.today)
-  plan = planner.solve(marina, 0).plan
+  plan = replan.solve(0).plan
   saved = to_save(plan, replan.previous)
   expect saved.map(each => each.nights.start).is_sorted()
   for one in saved {
@@ -40,7 +37,7 @@ test "saves the previous plan before today, and the new one from then on" (seed:
 
   for number in 0..=replan.marina.bookings.size {
     reference = "{number}"
-    index = marina.bookings.find_where(booking => booking.reference == reference)
+    index = plan.marina.bookings.find_where(booking => booking.reference == reference)
     for night in 0..=2 * last_night {
       var expected = List<Text>()
       if night < replan.today {

@@ -1,0 +1,91 @@
+import ./marina { Booking, berth_during }
+import ./model
+import ./plan { Plan }
+import ./replan_model { Replan, careless_replan, usual_replan }
+import ./spells { to_save }
+
+const ample_work = 1_000_000_000_000
+
+fn berth_on(plan: Plan, index: Size, night: Int) -> Text? {
+  plan.marina.berth_name(try berth_during(plan.outcomes[index].stays(), night))
+}
+
+fn is_changed(replan: Replan, plan: Plan, index: Size) -> Bool {
+  booking = replan.bookings_left()[index]
+  for night in replan.first_night(booking)..booking.nights.end {
+    berth = berth_on(plan, index, night) else break
+    if replan.is_promised(booking, night) and replan.previous_berth(booking, night) != berth {
+      return true
+    }
+  }
+
+  false
+}
+
+fn last_berth(replan: Replan, booking: Booking) -> Text? {
+  if replan.is_in_port(booking) { replan.previous_berth(booking, replan.today - 1) } else { none }
+}
+
+// The booking's fewest moves if it has its promised berths and nobody else stirs, or none if it
+// can't have them.
+fn moves_if_given_back(replan: Replan, plan: Plan, index: Size) -> Int? {
+  booking = replan.bookings_left()[index]
+  var reached: List<(Text?, Int)> = [(last_berth(replan, booking), 0)]
+  for night in replan.first_night(booking)..plan.outcomes[index].leaving_day(booking) {
+    var next = List<(Text?, Int)>()
+    for berth in plan.marina.berths {
+      is_taken = any other in 0..plan.outcomes.size {
+        other != index and berth_on(plan, other, night) == berth.name
+      }
+
+      is_wrong =
+        replan.is_promised(booking, night) and replan.previous_berth(booking, night) != berth.name
+      if is_taken or is_wrong or not model.can_take(berth, booking, night) { continue }
+
+      totals = reached.map(((last, moves)) => moves + Int(last is not none and last != berth.name))
+      next.push((berth.name, try totals.min()))
+    }
+
+    reached = next
+  }
+
+  reached.map(((_, moves)) => moves).min()
+}
+
+test "no booking is changed that could have its berths back without more moves" {
+  set_time_limit(120s)
+  var changed_count = 0
+  for seed in 0..1_000 {
+    replan = if seed % 2 == 0 { careless_replan(u32(seed)) } else { usual_replan(u32(seed)) }
+    for work in [0, 10_000, 1_000_000] {
+      plan = replan.solve(work).plan
+      for index, booking in replan.bookings_left() {
+        if not is_changed(replan, plan, index) { continue }
+
+        stays = plan.outcomes[index].stays()
+        first_berth = plan.marina.berths[stays[0].berth].name
+        moves =
+          stays.size - 1 + Int(last_berth(replan, booking) is some(last) and last != first_berth)
+        if moves_if_given_back(replan, plan, index) is some(fewest) {
+          expect fewest > moves
+          changed_count += 1
+        }
+      }
+    }
+  }
+
+  // These are the bookings that were only changed to save moves.
+  expect changed_count >= 20
+}
+
+test "a plan that's still safe is kept, unless one with fewer moves is found" (seed: u32) {
+  replan = careless_replan(seed)
+  first = replan.solve(each(0, ample_work)).plan
+  saved = to_save(first, replan.previous)
+  again = Replan { ..replan, previous: saved }.solve(each(0, 10_000, ample_work)).plan
+  expect again.move_count() <= first.move_count()
+  if again.move_count() == first.move_count() {
+    expect again.outcomes.map(outcome => copy outcome.stays())
+      == first.outcomes.map(outcome => copy outcome.stays())
+  }
+}
