@@ -1,6 +1,8 @@
 // Looks for routes with fewer moves by simulated annealing. Its one kind of change is that two
 // berths trade all that's in them for a run of periods. That can't put two boats in a berth, and it
 // only adds or removes moves at the two ends of the run.
+part restoring
+
 import bitset { BitSet }
 import random { Rng }
 import ./puzzle { Puzzle, Route }
@@ -161,6 +163,11 @@ fn pick_place(puzzle: Puzzle, moves: [Place], edit rng: Rng) -> Place {
   Place { berth, period: rng.below(puzzle.period_count()) }
 }
 
+// How much of the work to do at one temperature.
+fn Board.stage_work(self, work: Int) -> Int {
+  1 + min(work / cooling_stages, @cells.size * work_per_trial * 4)
+}
+
 // Anneals from `routes` until it has done `work`, or is down to `goal` moves. It returns where it
 // ends up, which may be worse than where it began.
 pub fn anneal(puzzle: Puzzle, routes: [Route], goal: Int, work: Int, edit rng: Rng) -> List<Route> {
@@ -170,7 +177,7 @@ pub fn anneal(puzzle: Puzzle, routes: [Route], goal: Int, work: Int, edit rng: R
     temperature = first_temperature + (last_temperature - first_temperature) * progress
     chance_per_move = (-1.0 / temperature).exp()
     moves = board.moves(puzzle)
-    stage_end = done + 1 + min(work / cooling_stages, board.cells.size * work_per_trial * 4)
+    stage_end = done + board.stage_work(work)
     while done < stage_end and move_count > goal {
       done += work_per_trial
       Place { berth, period } = pick_place(puzzle, moves, edit rng)

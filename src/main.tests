@@ -504,6 +504,71 @@ test "a berth that's gone, and a holder who returns early" with scenarios {
   })
 }
 
+test "changes a promised berth to save a move, and no more than it has to" with scenarios {
+  with_tool(() => {
+    write_file(
+      "berths.csv",
+      """
+        berth,length,beam,draft,holder
+        A1,10,3.5,1.8,
+        A2,10,3.5,1.8,
+        A3,10,3.5,1.8,
+        """,
+    )
+    write_file(
+      "bookings.csv",
+      """
+        booking,boat,arrives,departs,length,beam,draft
+        1,Tern,2027-07-01,2027-07-07,9,3,1.5
+        2,Skua,2027-07-01,2027-07-04,9,3,1.5
+        3,Petrel,2027-07-05,2027-07-06,9,3,1.5
+        4,Puffin,2027-07-03,2027-07-07,9,3,1.5
+        5,Auk,2027-07-07,2027-07-08,9,3,1.5
+        """,
+    )
+    write_file(
+      "plan.csv",
+      """
+        booking,berth,from,to
+        1,A3,2027-07-01,2027-07-07
+        2,A1,2027-07-01,2027-07-04
+        3,A2,2027-07-05,2027-07-06
+        5,A2,2027-07-07,2027-07-08
+        """,
+    )
+
+    expect printed("berths.csv bookings.csv --previous plan.csv --today 2027-07-03") == """
+      Night of Sat 2027-07-03
+        A1  Skua (2)    last night
+        A2  Puffin (4)  arrives
+        A3  Tern (1)
+
+      Night of Sun 2027-07-04
+        A2  Puffin (4)
+        A3  Tern (1)
+
+      Night of Mon 2027-07-05
+        A1  Petrel (3)  arrives, last night
+        A2  Puffin (4)
+        A3  Tern (1)
+
+      Night of Tue 2027-07-06
+        A2  Puffin (4)  last night
+        A3  Tern (1)    last night
+
+      Night of Wed 2027-07-07
+        A2  Auk (5)  arrives, last night
+
+      Changes
+        Sat 2027-07-03  Puffin (4)  was not placed, now A2
+        Mon 2027-07-05  Petrel (3)  was A2, now A1
+
+      Placed 5 of 5 bookings, with 0 moves.
+
+      """
+  })
+}
+
 test "rows of the previous plan that overlap for one booking are a mistake" with scenarios {
   with_tool(() => {
     rows = "booking,berth,from,to\n1,V1,2027-07-01,2027-07-04\n1,V2,2027-07-03,2027-07-05\n"

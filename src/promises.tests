@@ -1,3 +1,4 @@
+import ./examples { last_night, nights }
 import ./marina { Booking, berth_during }
 import ./model
 import ./plan { Plan }
@@ -87,5 +88,60 @@ test "a plan that's still safe is kept, unless one with fewer moves is found" (s
   if again.move_count() == first.move_count() {
     expect again.outcomes.map(outcome => copy outcome.stays())
       == first.outcomes.map(outcome => copy outcome.stays())
+  }
+}
+
+// Tries every arrangement for the nights that the plan grants. Returns the fewest moves, and the
+// fewest changed bookings with that many.
+fn best_score(replan: Replan, plan: Plan) -> (Int, Int) {
+  var granted = List<Booking>(), last_berths = List<Text?>()
+  for index, booking in replan.bookings_left() {
+    leaves = plan.outcomes[index].stays().last()?.nights.end else continue
+    granted.push(Booking { ..booking, nights: nights(replan.first_night(booking), leaves) })
+    last_berths.push(last_berth(replan, booking))
+  }
+
+  // The best score that leads to last night's berths, by which boats there have been changed.
+  var reached = Map<(List<Text?>, List<Bool>), (Int, Int)>()
+  reached[(last_berths, granted.map(_ => false))] = (0, 0)
+  for night in replan.today..=last_night {
+    var next = Map<(List<Text?>, List<Bool>), (Int, Int)>()
+    promised = granted.map(booking => if replan.is_promised(booking, night) {
+      replan.previous_berth(booking, night)
+    } else {
+      none
+    })
+
+    for arrangement in model.arrangements(plan.marina.berths, granted, night) {
+      tonight = arrangement.map(berth => berth.map(at => copy plan.marina.berths[at].name))
+      for (before, were_changed), score in reached {
+        var moves = score.0, changes = score.1, are_changed = granted.map(_ => false)
+        for boat, berth in tonight {
+          if berth is none { continue }
+          are_changed[boat] =
+            were_changed[boat] or (promised[boat] is not none and promised[boat] != berth)
+          moves += Int(before[boat] is not none and before[boat] != berth)
+          changes += Int(are_changed[boat] and not were_changed[boat])
+        }
+
+        edit best = next.get_or_insert((tonight, are_changed), (moves, changes))
+        if (moves, changes) < best { best = (moves, changes) }
+      }
+    }
+
+    reached = next
+  }
+
+  reached.values().min() else panic("there's room")
+}
+
+// The ticket doesn't promise the fewest, so these marinas are fixed.
+test "in small marinas, it changes no more bookings than the model needs to" {
+  set_time_limit(120s)
+  for seed in 0..3_000 {
+    replan = if seed % 2 == 0 { careless_replan(u32(seed)) } else { usual_replan(u32(seed)) }
+    plan = replan.solve(ample_work).plan
+    changes = List.filled_by(plan.outcomes.size, index => Int(is_changed(replan, plan, index)))
+    expect (plan.move_count(), changes.sum()) == best_score(replan, plan)
   }
 }

@@ -4,7 +4,7 @@
 // Effort is counted in units of work, each of which takes roughly a nanosecond. The clock is never
 // read, so the same files and effort give the same plan, however busy the machine is.
 import random
-import ./annealing { anneal }
+import ./annealing { anneal, restore }
 import ./branching
 import ./pools { Pools }
 import ./promises
@@ -20,6 +20,10 @@ pub type Work = Int where 0 <= it <= 1_000_000_000 * work_per_second
 // The first round's work, for each period of each boat.
 const first_round_work = 5_000
 const round_growth = 4
+
+// The same for winning back promised berths, which stops after so many rounds that win none.
+const first_restoring_work = 20_000
+const most_idle_rounds = 2
 
 // With fewer passes than this the prices don't settle, and the work is better spent on annealing.
 const fewest_passes = 200
@@ -80,9 +84,33 @@ fn reduce_moves(puzzles: [Puzzle], work: Work) -> List<Progress> {
   }
 }
 
-// Looks for the fewest moves, and then for the fewest changes to promised berths.
+// Nothing shows when the changes are the fewest, so this gives up once longer rounds stop helping.
+fn reduce_changes(puzzle: Puzzle, edit progress: Progress, work: Int, edit rng: random.Rng) {
+  var work_left = work, round = first_restoring_work * puzzle.size(), idle_rounds = 0
+  while work_left > 0 and idle_rounds < most_idle_rounds {
+    if work_left / (1 + round_growth) < round { round = work_left }
+
+    before = puzzle.score(progress.routes)
+    progress.routes = restore(puzzle, progress.routes, progress.moves_needed, round, edit rng)
+    idle_rounds = if puzzle.score(progress.routes) < before { 0 } else { idle_rounds + 1 }
+    work_left -= round
+    round *= round_growth
+  }
+
+  promises.give_back(puzzle, edit progress.routes)
+}
+
+// Looks for the fewest moves. If berths were promised, it keeps a quarter of the work for changing
+// as few of them as it can.
 pub fn run(puzzles: [Puzzle], work: Work) -> List<Progress> {
-  var progress = reduce_moves(puzzles, work)
-  for index, puzzle in puzzles { promises.give_back(puzzle, edit progress[index].routes) }
+  has_promises = puzzles.any(puzzle => puzzle.promised.any(route => not route.is_empty()))
+  if not has_promises { return reduce_moves(puzzles, work) }
+
+  var progress = reduce_moves(puzzles, work - work / 4), rng = random.new(2)
+  rate = work / 4 / puzzles.sum(puzzle => puzzle.size())
+  for index, puzzle in puzzles {
+    reduce_changes(puzzle, edit progress[index], rate * puzzle.size(), edit rng)
+  }
+
   progress
 }
