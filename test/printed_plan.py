@@ -3,15 +3,14 @@
 Only who lies where, and the low end of a warning's range, are taken from the plan. The rest is
 worked out here, and has to match.
 """
-import datetime
 import itertools
 import re
 from collections import defaultdict, namedtuple
 
-from refusals import refusals
-from season import FIRST_DAY, day, fits, is_open
+from refusals import is_in_port, serve
+from season import day, fits, is_open, night_of
 
-Checked = namedtuple("Checked", "placed moves moves_needed")
+Checked = namedtuple("Checked", "placed moves moves_needed places")
 
 WEEKDAYS = "Mon Tue Wed Thu Fri Sat Sun".split()
 
@@ -34,7 +33,7 @@ def read_places(text, season):
     bookings = {booking.reference: booking for booking in season.bookings}
     places, taken = defaultdict(dict), set()
     for date, rows in re.findall(r"^Night of \w+ (\S+)\n((?:  .*\n)+)", text, re.M):
-        night = (datetime.date.fromisoformat(date) - FIRST_DAY).days
+        night = night_of(date)
         for name, reference in re.findall(r"^  (\w+) .*?\((\d+)\)", rows, re.M):
             berth, booking = berths[name], bookings[reference]
             assert fits(booking.size, berth) and is_open(berth, night), (name, reference, date)
@@ -42,26 +41,32 @@ def read_places(text, season):
             taken.add((name, night))
             places[booking][night] = berth
 
-    for booking, nights in places.items():
-        assert list(nights) == list(booking.nights), booking
     return places
 
 
-def moved_from(places, booking, night):
-    before = places[booking].get(night - 1)
-    return before if before != places[booking][night] else None
+def find_moves(places, previous, today):
+    """Returns the name of the berth that's left, for each booking and night with a move."""
+    moved_from = {}
+    for booking, nights in places.items():
+        in_port = is_in_port(booking, previous, today)
+        before = previous[booking.reference][today - 1] if in_port else None
+        for night, berth in nights.items():
+            if before and before != berth.name:
+                moved_from[booking, night] = before
+            before = berth.name
+    return moved_from
 
 
-def night_lines(season, places):
+def night_lines(season, places, moved_from):
     rows = defaultdict(dict)
     for booking, nights in places.items():
         for night, berth in nights.items():
             notes = []
             if night == booking.nights[0]:
                 notes.append("arrives")
-            if before := moved_from(places, booking, night):
-                notes.append(f"MOVES from {before.name}")
-            if night == booking.nights[-1]:
+            if before := moved_from.get((booking, night)):
+                notes.append(f"MOVES from {before}")
+            if night + 1 not in nights:
                 notes.append("last night")
             if berth.holder:
                 notes.append(f"lent by {berth.holder}")
@@ -73,37 +78,67 @@ def night_lines(season, places):
         yield ""
 
 
-def move_lines(season, places):
+def move_lines(season, places, moved_from):
     moves = [
-        (night, f"  {day_title(night)}  {title(booking)}  from {before.name} to {berth.name}")
+        (night, f"  {day_title(night)}  {title(booking)}  from {before} to {berth.name}")
         for booking in season.bookings
         for night, berth in places.get(booking, {}).items()
-        if (before := moved_from(places, booking, night))
+        if (before := moved_from.get((booking, night)))
     ]
     return [line for _, line in sorted(moves, key=lambda move: move[0])]
 
 
-def check(text, season):
-    places = read_places(text, season)
-    expected = list(night_lines(season, places))
-
-    moves = move_lines(season, places)
-    if moves:
-        expected += ["Moves", *moves, ""]
-
-    refused = refusals(season)
+def change_lines(season, places, previous, today):
+    changes = []
     for booking in season.bookings:
-        assert (booking in places) != (booking in refused), (booking, refused.get(booking))
-    if refused:
-        expected.append("Not placed")
-        for booking, reasons in refused.items():
-            arrives, departs = day(booking.nights.start), day(booking.nights.stop)
-            expected.append(f"  {title(booking)}, arriving {arrives} and departing {departs}")
-            expected += [f"    {reason}" for reason in reasons]
-        expected.append("")
+        for night in range(max(booking.nights.start, today), booking.nights.stop):
+            was = previous[booking.reference].get(night, "not placed")
+            berth = places.get(booking, {}).get(night)
+            if was != (now := berth.name if berth else "not placed"):
+                line = f"  {day_title(night)}  {title(booking)}  was {was}, now {now}"
+                changes.append((night, line))
+                break
+    return [line for _, line in sorted(changes, key=lambda change: change[0])]
 
+
+def refusal_lines(season, granted, reasons):
+    """Returns the lines under "Cut short", and those under "Not placed"."""
+    cut_short, not_placed = [], []
+    for booking in filter(reasons.__contains__, season.bookings):
+        arrives, departs = day(booking.nights.start), day(booking.nights.stop)
+        lines = [f"    {reason}" for reason in reasons[booking]]
+        if booking in granted:
+            leaves = day(granted[booking][-1] + 1)
+            cut_short += [f"  {title(booking)} has to leave on {leaves}, not {departs}", *lines]
+        else:
+            heading = f"  {title(booking)}, arriving {arrives} and departing {departs}"
+            not_placed += [heading, *lines]
+    return cut_short, not_placed
+
+
+def check(text, season, previous=None, today=None):
+    """`previous` has each booking's berth on each night of the previous plan, by name."""
+    is_fresh = previous is None
+    if is_fresh:
+        previous = defaultdict(dict)
+        today = min(booking.nights.start for booking in season.bookings)
+
+    places = read_places(text, season)
+    granted, reasons = serve(season, previous, today)
+    assert {booking: list(nights) for booking, nights in places.items()} == granted
+
+    moved_from = find_moves(places, previous, today)
+    expected = list(night_lines(season, places, moved_from))
+    moves = move_lines(season, places, moved_from)
+    changes = [] if is_fresh else change_lines(season, places, previous, today)
+    sections = moves, changes, *refusal_lines(season, granted, reasons)
+    for heading, lines in zip(["Moves", "Changes", "Cut short", "Not placed"], sections):
+        if lines:
+            expected += [heading, *lines, ""]
+
+    booking_count = sum(booking.nights.stop > today for booking in season.bookings)
     expected.append(
-        f"Placed {len(places):,} of {counted(len(season.bookings), 'booking')}, "
+        f"Placed {len(places):,} of {counted(booking_count, 'booking')}, "
         f"with {counted(len(moves), 'move')}."
     )
 
@@ -123,4 +158,6 @@ def check(text, season):
     printed = re.sub(r"(?<=\S)  +", "  ", text).splitlines()
     for line, wanted in itertools.zip_longest(printed, expected):
         assert line == wanted, f"printed {line!r} in place of {wanted!r}"
-    return Checked([b for b in season.bookings if b in places], len(moves), moves_needed)
+
+    placed = [booking for booking in season.bookings if booking in places]
+    return Checked(placed, len(moves), moves_needed, places)

@@ -61,32 +61,56 @@ def size_reasons(size, berths):
     return reasons or ["No one berth is long, wide and deep enough for it."]
 
 
-def refusals(season):
-    """Serves the bookings in order, and returns the reasons for each one that is refused."""
+def is_in_port(booking, previous, today):
+    return today - 1 in booking.nights and today - 1 in previous[booking.reference]
+
+
+def requests(season, previous, today):
+    """Returns (booking, nights, is_new) for each part of a booking, in the order that room goes."""
+    steps = [], [], []
+    for booking in season.bookings:
+        nights = [night for night in booking.nights if night >= today]
+        promised = list(itertools.takewhile(previous[booking.reference].__contains__, nights))
+        in_port = is_in_port(booking, previous, today)
+        steps[0 if in_port else 1].append((booking, promised, False))
+        steps[2].append((booking, nights[len(promised) :], not promised and not in_port))
+    return [request for step in steps for request in step if request[1]]
+
+
+def room_reasons(closed, full):
+    reasons = []
+    if closed:
+        reasons.append(f"It only fits berths whose holders aren't away on {nights_text(closed)}.")
+    if full:
+        reasons.append(
+            f"Earlier bookings need every open berth that it fits on {nights_text(full)}."
+        )
+    return reasons
+
+
+def serve(season, previous, today):
+    """Returns the nights that each booking gets, and the reasons for each that doesn't get all."""
     fitting = functools.cache(lambda size: bits(fits(size, berth) for berth in season.berths))
     open_on = functools.cache(lambda night: bits(is_open(berth, night) for berth in season.berths))
-    nights, refused = defaultdict(Night), {}
-    for booking in season.bookings:
+    nights, granted, short, reasons = defaultdict(Night), defaultdict(list), defaultdict(list), {}
+    for booking, asked, is_new in requests(season, previous, today):
+        if is_new and booking.nights.start < today:
+            reasons[booking] = ["It was due before today, and had no berth last night."]
+            continue
         if not fitting(booking.size):
-            refused[booking] = size_reasons(booking.size, season.berths)
+            reasons[booking] = size_reasons(booking.size, season.berths)
             continue
 
-        usable = {night: fitting(booking.size) & open_on(night) for night in booking.nights}
-        shifts = {night: nights[night].shifts_for(usable[night]) for night in booking.nights}
-        reasons = []
-        if closed := [night for night in booking.nights if not usable[night]]:
-            reasons.append(
-                f"It only fits berths whose holders aren't away on {nights_text(closed)}."
-            )
-        if full := [night for night in booking.nights if usable[night] and not shifts[night]]:
-            reasons.append(
-                f"Earlier bookings need every open berth that it fits on {nights_text(full)}."
-            )
-
-        if reasons:
-            refused[booking] = reasons
-        else:
-            for night in booking.nights:
+        usable = {night: fitting(booking.size) & open_on(night) for night in asked}
+        shifts = {night: nights[night].shifts_for(usable[night]) for night in asked}
+        short[booking] += [night for night in asked if not shifts[night]]
+        for night in asked:
+            if not short[booking] or (not is_new and night < short[booking][0]):
                 nights[night].apply(shifts[night])
+                granted[booking].append(night)
 
-    return refused
+        if named := short[booking][:1] if booking in granted else short[booking]:
+            closed = [night for night in named if not fitting(booking.size) & open_on(night)]
+            reasons[booking] = room_reasons(closed, [n for n in named if n not in closed])
+
+    return granted, reasons

@@ -17,6 +17,10 @@ def day(night):
     return FIRST_DAY + datetime.timedelta(night)
 
 
+def night_of(date):
+    return (datetime.date.fromisoformat(date) - FIRST_DAY).days
+
+
 def fits(size, berth):
     return all(measure <= limit for measure, limit in zip(size, berth.limits))
 
@@ -63,7 +67,7 @@ def write_csv(name, header, rows):
         file.writelines(",".join(map(str, row)) + "\n" for row in rows)
 
 
-def plan(season, effort):
+def plan(season, effort, options=""):
     """Writes the season's files, and returns what the program prints for them."""
     berths, bookings = season
     write_csv(
@@ -82,6 +86,6 @@ def plan(season, effort):
         [(b.reference, b.boat, day(b.nights.start), day(b.nights.stop), *b.size) for b in bookings],
     )
 
-    arguments = f"berths.csv bookings.csv --absences absences.csv --effort {effort}".split()
-    command = [os.environ["PROGRAM"], *arguments]
+    arguments = f"berths.csv bookings.csv --absences absences.csv --effort {effort} {options}"
+    command = [os.environ["PROGRAM"], *arguments.split()]
     return subprocess.run(command, check=True, capture_output=True, text=True).stdout

@@ -1,0 +1,98 @@
+#!/usr/bin/env python3
+"""Plans made-up seasons again and again with the built program, and checks each step."""
+import csv
+import random
+from collections import defaultdict
+
+from printed_plan import check
+from season import day, make_season, night_of, plan
+
+
+def read_saved():
+    """Returns each booking's berth on each night, by name."""
+    lying, starts = defaultdict(dict), []
+    with open("plan.csv") as file:
+        for row in csv.DictReader(file):
+            start, end = night_of(row["from"]), night_of(row["to"])
+            nights = lying[row["booking"]]
+            assert start not in nights and nights.get(start - 1) != row["berth"], row
+            nights.update(dict.fromkeys(range(start, end), row["berth"]))
+            starts.append(start)
+    assert starts == sorted(starts)
+    return lying
+
+
+def nights_where(lying, is_wanted):
+    return {
+        (reference, night): berth
+        for reference, nights in lying.items()
+        for night, berth in nights.items()
+        if is_wanted(night)
+    }
+
+
+def plan_again(season, today, effort):
+    """Returns the printed plan, and the share of the bookings that kept their berths."""
+    previous = read_saved()
+    text = plan(season, effort, f"--previous plan.csv --today {day(today)} --save plan.csv")
+    saved = read_saved()
+    assert nights_where(saved, lambda n: n < today) == nights_where(previous, lambda n: n < today)
+
+    places = check(text, season, previous, today).places
+    assert nights_where(saved, lambda night: night >= today) == {
+        (booking.reference, night): berth.name
+        for booking, nights in places.items()
+        for night, berth in nights.items()
+    }
+
+    kept = [
+        all(previous[booking.reference].get(n, b.name) == b.name for n, b in nights.items())
+        for booking, nights in places.items()
+        if previous[booking.reference]
+    ]
+    return text, sum(kept) / max(len(kept), 1)
+
+
+def upset(season, rng):
+    """A berth goes, some holders come back early, and some bookings change or are canceled."""
+
+    def shift(booking):
+        start = booking.nights.start + rng.choice([-1, 0, 0, 1])
+        end = max(start + 1, booking.nights.stop + rng.randint(-2, 5))
+        return booking._replace(nights=range(start, end))
+
+    def come_back(away):
+        return away[: rng.randint(1, len(away))] if rng.random() < 0.1 else away
+
+    gone = rng.choice(season.berths)
+    berths = [b._replace(absences=list(map(come_back, b.absences))) for b in season.berths]
+    bookings = [shift(each) if rng.random() < 0.2 else each for each in season.bookings]
+    return season._replace(
+        berths=[berth for berth in berths if berth.name != gone.name],
+        bookings=[booking for booking in bookings if rng.random() < 0.97],
+    )
+
+
+# Small marinas, upset every few days, give every kind of line.
+texts = ""
+for seed in range(12):
+    rng, season = random.Random(seed), make_season(6 + seed, 40, seed)
+    plan(season, 1, "--save plan.csv")
+    for today in [3, 10, 11, 25]:
+        season = upset(season, rng)
+        texts += plan_again(season, today, effort=seed % 2)[0]
+for words in ["Cut short", "due before today", "now not placed", "was not placed", "aren't away"]:
+    assert words in texts, words
+
+# A few more bookings leave nearly everyone where they were, and no news changes nothing.
+season = make_season(60, 90, seed=9)
+plan(season._replace(bookings=season.bookings[:-40]), 5, "--save plan.csv")
+text, kept = plan_again(season, 20, effort=5)
+assert kept > 0.9 and "WARNING" not in text, kept
+assert "Changes" not in plan_again(season, 21, effort=5)[0]
+
+# Most keep their berths at a very large marina too, although the search is cut short.
+season = make_season(500, 365, seed=2)
+plan(season._replace(bookings=season.bookings[:-500]), 3, "--save plan.csv")
+text, kept = plan_again(season, 100, effort=3)
+assert kept > 0.8 and "WARNING" in text, kept
