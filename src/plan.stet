@@ -295,3 +295,30 @@ pub proof fn no_stay_ends_needlessly(plan: Plan, rival: [Outcome], index: Size, 
   lies_somewhere(rival, plan.marina, index, night)
   if spares_earlier(night, index, plan, rival) { rival_has_room(night, index, plan, rival) }
 }
+
+// A promised night is never lost to a new booking or an extension. Even if a rival plan drops all
+// of those, it can only give the night back by taking a promised night from another booking.
+pub proof fn promises_only_yield_to_promises(
+  plan: Plan,
+  rival: [Outcome],
+  index: Size,
+  night: Int,
+) {
+  require is_workable(rival, plan.marina), index < rival.size
+  require reasons.is_promised(plan.marina.bookings[index], night)
+  require has_berth(rival[index], night), not has_berth(plan.outcomes[index], night)
+  claim any taken: Int {
+    any other in 0..rival.size {
+      other != index
+        and reasons.is_promised(plan.marina.bookings[other], taken)
+        and loses(other, taken, plan, rival)
+    }
+  }
+
+  booking = plan.marina.bookings[index]
+  leaves = plan.outcomes[index].leaving_day(booking)
+  berthed_until_leaving(plan.outcomes[index], booking, night)
+  berthed_until_leaving(rival[index], booking, night)
+  berthed_until_leaving(rival[index], booking, leaves)
+  no_stay_ends_needlessly(plan, rival, index, leaves)
+}

@@ -48,7 +48,12 @@ fn joined(spells: [Spell]) -> List<Spell> {
   }
 
   var done = List<Spell>(), latest = Map<Text, Size>()
-  for spell in spells {
+  for index, spell in spells {
+    invariant every booking, at in latest { at < done.size and done[at].booking == booking }
+    invariant every booking: Text, berth: Text, night: Int {
+      lies(done, booking, berth, night) == lies(spells[..index], booking, berth, night)
+    }
+
     if latest.get(spell.booking) is some(at)
         and done[at].berth == spell.berth
         and done[at].nights.end == spell.nights.start {
