@@ -318,7 +318,5 @@ pub proof fn promises_only_yield_to_promises(
   booking = plan.marina.bookings[index]
   leaves = plan.outcomes[index].leaving_day(booking)
   berthed_until_leaving(plan.outcomes[index], booking, night)
-  berthed_until_leaving(rival[index], booking, night)
-  berthed_until_leaving(rival[index], booking, leaves)
   no_stay_ends_needlessly(plan, rival, index, leaves)
 }

@@ -14,9 +14,6 @@ fn count_promised(nights: Nights, previous: [Stay]) -> Size {
 
   var reached = nights.start
   while reached < nights.end {
-    invariant nights.start <= reached <= nights.end
-    invariant every night in nights.start..reached { is_berthed(previous, night) }
-
     stay = previous.first_where(each => each.nights.has(reached)) else break
     reached = min(stay.nights.end, nights.end)
   }

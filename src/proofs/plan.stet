@@ -15,7 +15,6 @@ proof fn moves_so_far(stays: [Stay], first_night: Int, index: Int) {
   prove every night in start + 1..end { not moves_on(stays, night) }
   prove moves_on(stays, start) == (index > 0)
   prove range_list(start + 1, end).count(night => moves_on(stays, night)) == 0
-  range_list_join(first_night, start + 1, end)
   if index > 0 { moves_so_far(stays, first_night, index - 1) }
 }
 
@@ -73,15 +72,12 @@ proof fn rival_disproves(refusal: Refusal, index: Size, plan: Plan, rival: [Outc
 
   booking = plan.marina.bookings[index]
   berthed_until_leaving(rival[index], booking, booking.nights.start)
-  lies_somewhere(rival, plan.marina, index, booking.nights.start)
   if refusal is :no_room(closed, full) {
     if closed.size > 0 and reasons.is_staying(booking, closed[0].start) {
-      berthed_until_leaving(rival[index], booking, closed[0].start)
       lies_somewhere(rival, plan.marina, index, closed[0].start)
     }
 
     if full.size > 0 and spares_earlier(full[0].start, index, plan, rival) {
-      berthed_until_leaving(rival[index], booking, full[0].start)
       rival_has_room(full[0].start, index, plan, rival)
     }
   }

@@ -21,8 +21,6 @@ proof fn leaves_one_over(crowd: Crowd, index: Size, night: Int, berth_of: [Size]
 
     prove every berth in 0..draft.marina.berths.size {
       if is_needed(berth, crowd, draft.marina.berths) { needed.has(berth) }
-    } by {
-      prove range_list(0, draft.marina.berths.size)[berth] == berth
     }
 
     prove every boat in 0..berth_of.size {
