@@ -52,7 +52,7 @@ pub type Plan { pub readonly marina: Marina, pub readonly outcomes: List<Outcome
   }
   // The reason for each refusal is true, and so is that for each stay that's cut short.
   claim every index, outcome in @outcomes {
-    if outcome.refusal() is some(refusal) {
+    if outcome is :refused(refusal) | :cut_short(_, refusal) {
       reasons.is_true(refusal, index, Draft { marina: @marina, outcomes: @outcomes })
     }
   }
