@@ -96,11 +96,11 @@ inline fn stays_put(before: Occupant, after: Occupant) -> Int {
 }
 
 // Whether the occupant is a boat that lay in the berth just before period 0.
-fn Board.began_in(self, occupant: Occupant, berth: Size) -> Int {
+inline fn Board.began_in(self, occupant: Occupant, berth: Size) -> Int {
   Int(occupant is :visitor(boat) and @last_berths[boat] == berth)
 }
 
-fn Board.cost_of_first_edge(self, a: Size, b: Size) -> Int {
+inline fn Board.cost_of_first_edge(self, a: Size, b: Size) -> Int {
   (in_a, in_b) = (@at(a, 0), @at(b, 0))
   @began_in(in_a, a) + @began_in(in_b, b) - @began_in(in_a, b) - @began_in(in_b, a)
 }
@@ -123,7 +123,7 @@ data Trade { start: Size, end: Size, cost: Int, periods_seen: Int }
 
 // Widens a trade from one period until neither end adds a move, or else as far as the boats fit,
 // and returns it with its cheapest ends.
-fn Board.trade_around(
+inline fn Board.trade_around(
   self,
   a: Size,
   b: Size,
@@ -153,7 +153,7 @@ fn Board.trade_around(
 }
 
 // Most trials are made near a move, since in a long season few other places need any.
-fn pick_place(puzzle: Puzzle, moves: [Place], edit rng: Rng) -> Place {
+inline fn pick_place(puzzle: Puzzle, moves: [Place], edit rng: Rng) -> Place {
   berth = rng.below(puzzle.berth_count)
   if rng.below(4) > 0 and rng.choice(moves) is some(move) {
     period = (move.period + rng.between(-3, 2)).clamp(0, puzzle.period_count() - 1)
