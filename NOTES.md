@@ -44,4 +44,7 @@
 - `--save` is refused, with exit code 2, if it names the berths, bookings or absences file.
 - Nothing is saved unless the whole plan was printed, so `| head` can stop a save.
 - A new booking that was due before today is given that reason alone, even if it fits no berth.
-- Rows of a previous plan that follow on in one berth are saved as one.
+- Rows of a previous plan that follow on in one berth are saved as one, and names are saved as the
+  berths and bookings files spell them.
+- After a run that ended with a warning, planning again may find fewer moves, and so change promised
+  berths although no file has changed. With `--effort 0` it doesn't look for them.

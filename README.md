@@ -15,7 +15,8 @@ has visitors, then the moves, the refusals and a summary:
       V2  Skua (103)  MOVES from P1
 
 The exit code is 0 if a plan was printed, even with refusals or a warning, 2 for a mistake in a file
-or an option, and 3 if the plan couldn't be written (141 if its reader, such as `head`, went away).
+or an option, and 3 if the plan couldn't be printed or saved (141 if its reader, such as `head`,
+went away).
 
 ## The files
 They're CSV in UTF-8, with commas and a row of headings. Columns may come in any order, and others
@@ -27,13 +28,13 @@ places, in any one unit.
 | Berths | `berth,length,beam,draft,holder` | The sizes are the largest that a boat may have. `holder` is blank for a visitors' berth. |
 | Bookings | `booking,boat,arrives,departs,length,beam,draft` | `booking` is a reference of your choice, different for each. The berth is free again for the night of `departs`. |
 | Absences (optional) | `berth,leaves,returns` | The berth may be lent from the night of `leaves`, and is empty for the night of `returns`. Absences from one berth can't overlap or touch. |
+| A saved plan | `booking,berth,from,to` | One row for each unbroken spell in a berth, which the boat leaves on `to`. Rows for one booking can't overlap. |
 
 ## How it decides
 **First come, first served,** in the order of the bookings file. A booking is accepted if there's
 any way to berth it for its whole stay along with those accepted above it, even if boats must move.
 So a booking that's added at the end never costs another its place, though it may change its berth.
-Each run plans afresh, and doesn't know where boats are already lying. In mid-season a new plan may
-put most of them in other berths, and won't list those as moves.
+A run without `--previous` plans afresh, and doesn't know where boats are already lying.
 
 **Then the fewest moves.** Annealing looks for a good plan, a lower bound shows how many moves can't
 be avoided, and branch and bound closes any gap. If the search is cut short before they meet, the
@@ -50,6 +51,39 @@ and effort give the same plan, and the seconds are rough. On made-up seasons, at
 | 500 | 365 | 23,471 | 20 s | 31 moves, with a warning and no useful bound |
 | 1,000 | 730 | 104,245 | 75 s | 5,581 moves, with a warning and no useful bound |
 
+## Planning again in mid-season
+    tmp/main berths.csv bookings.csv --save plan.csv
+    tmp/main berths.csv bookings.csv --previous plan.csv --today 2027-07-03 --save plan.csv
+
+`--save` also writes the plan as CSV, and a run that fails leaves that file as it was. `--previous`
+and `--today` carry on from such a file. You may edit it, and it may break the rules or name
+bookings and berths that are gone. Only the nights from today on are planned, printed and counted,
+and saving copies the earlier ones from the previous plan.
+
+- A boat is *in port* if its booking includes last night and the previous plan berthed it then.
+  Another berth tonight is a move.
+- A booking's *promised* nights run from its first night from today on, for as long as the previous
+  plan berths it anywhere. Its later nights are an *extension*, as are all those of a boat in port
+  with none promised.
+- Any other booking is *new*, and is refused if it was due before today.
+
+Room goes to the promised nights of boats in port, then to other promised nights, and then to
+extensions and new bookings, by the bookings file within each step. A new booking gets all its
+nights or none. Any other stays until its first night without room, and is listed under "Cut short",
+or under "Not placed" if that leaves it no night. "Changes" gives the first night on which each
+booking's berth, or lack of one, differs from the previous plan.
+
+The fewest moves still come first, so saving one move can change many promised berths. A quarter of
+the effort then goes on changing as few bookings as it can. Carrying on a fifth of the way through
+made-up seasons, at the default effort:
+
+| Berths | Nights | Bookings added | Time | Moves | Bookings given other berths |
+|-:|-:|-:|-:|-|-|
+| 60 | 60 | 10 | 2 s | 5, the fewest possible | 2 of 368 |
+| 150 | 150 | 100 | 2 s | none | 58 of 2,258 |
+| 500 | 365 | 20 | 11 s | 4, with a warning | 247 of 19,061 |
+| 1,000 | 730 | 20 | 25 s | 2,106, down from about 5,000, with a warning | 20,375 of 78,073 |
+
 ## What's proved and what's tested
 **Checked on every run, by a check that's proved.** No plan is printed unless it passes a check
 (src/plan.stet and src/reasons.stet), and any plan that passes is proved to keep these rules:
@@ -57,22 +91,33 @@ and effort give the same plan, and the seconds are rough. On made-up seasons, at
 - No berth has two boats on one night.
 - A holder's berth is used only on nights inside a declared absence, and never on the night of a
   declared return.
-- Every booking is placed or refused. One that's placed has exactly one berth on each night of its
-  stay, and none on any other night.
-- Nobody is turned away needlessly. Any other plan that keeps the rules above, however it moves the
-  boats, can only place a refused booking by dropping an earlier one that this plan places.
-- Each refusal's reason is true. Either the boat fits no berth, or it fits one and the reason names
-  at least one night of its stay. On a night that's put down to holders, no berth that it fits is
-  open. On one that's put down to earlier bookings, such a berth is open, but there's no way to
-  arrange the boat along with the earlier bookings that were placed.
+- Every booking is placed, cut short or refused. It has exactly one berth on each night until it
+  leaves, and none on any other. A new booking is never cut short, and is refused if it was due
+  before today.
+- Nobody else is turned away or cut short needlessly. Any other plan that keeps the first three
+  rules, however it moves the boats, has to take a night from an earlier booking to place a refused
+  new one, or to give any other one more night. "Earlier" follows the order in which room goes.
+- A promised night is never lost to a new booking or an extension. Another plan can only give it
+  back by taking a promised night from another booking.
+- Each reason is true. The booking is new and was due before today, or the boat fits no berth, or it
+  fits one and the reason names at least one night of its stay. On a night that's put down to
+  holders, no berth that it fits is open. On one that's put down to earlier bookings, such a berth
+  is open, but there's no way to arrange the boat along with the earlier bookings that have a berth.
 - The count of moves is the number of nights on which a boat lies in another berth than the night
-  before, added up over the boats.
+  before, added up over the boats. That includes tonight, for a boat in port.
 
 That the planner always finds a plan that passes is only tested. If it didn't, the program would
 stop with an error. These proofs begin with the berths and bookings once they've been read, and end
 with the plan before it's put into words. They take each row of the berths file for a different
 berth. Refusing one that's listed twice is only tested, and letters from two alphabets that look
 alike, such as a Latin and a Cyrillic B, still make two berths.
+
+**Proved about planning again** (src/replanning.stet and src/spells.stet):
+- Given a booking's rows in the previous plan, its nights from today on, whether and where it's in
+  port, and its promised nights are as defined above. Finding its rows by name is only tested.
+- Before today, the rows to be saved put just the same bookings in the same berths on the same
+  nights as the rows that were read. That the new plan has no night before today is checked on every
+  save. Reading and writing those rows as CSV is only tested.
 
 **That the moves are the fewest isn't proved,** apart from two steps:
 - A plan has a warning just when it has more moves than the search says are needed. That this number
@@ -82,13 +127,21 @@ alike, such as a Latin and a Cyrillic B, still make two berths.
 
 **Only tested:**
 - That the moves are the fewest when there's no warning, and that a warning's range is true.
-  - One model tries every arrangement, on random marinas of up to 5 berths and 9 nights.
+  - One model tries every arrangement, on random marinas of up to 5 berths and 9 nights, with
+    and without boats in port.
   - Another tries every choice of row, on up to 10 berths in rows of identical ones, and 60 nights.
     The bound and the branching are also compared with it one at a time.
   - test/fewest_moves.py plans seasons that are built around a known best plan, with up to 140
     berths. It also plans 48-berth seasons forwards and backwards in time, and neither plan may have
     fewer moves than the other says are needed.
-- That a reason names all of the nights without room, and which dimensions a boat is too big in.
+- That a reason names all of the nights without room, or just the first for a stay that's cut short,
+  and which dimensions a boat is too big in.
+- That a previous plan that's still safe is kept unless one with fewer moves is found, and that no
+  booking is changed that could simply have its berths back. On 3,000 small marinas, as few are
+  changed as by a model that tries everything. On large ones it may be more than is needed.
+- That what's saved from today on is the plan that's printed, and that a failed run, a crash or a
+  failing disk leaves no half-written plan.
 - Reading the files and printing the plan. test/seasons.py checks every line that's printed for
   whole seasons, of up to 500 berths or three years. It works out the notes, the moves, the refusals
-  and their reasons for itself.
+  and their reasons for itself. test/replanning.py does the same for seasons that are planned again,
+  with their changes and saved files.
