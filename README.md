@@ -82,7 +82,7 @@ made-up seasons, at the default effort:
 | 60 | 60 | 10 | 2 s | 5, the fewest possible | 2 of 368 |
 | 150 | 150 | 100 | 2 s | none | 58 of 2,258 |
 | 500 | 365 | 20 | 11 s | 4, with a warning | 247 of 19,061 |
-| 1,000 | 730 | 20 | 25 s | 2,106, down from about 5,000, with a warning | 20,375 of 78,073 |
+| 1,000 | 730 | 20 | 50 to 80 s | 1,985, down from about 5,000, with a warning | 19,616 of 79,400 |
 
 ## What's proved and what's tested
 **Checked on every run, by a check that's proved.** No plan is printed unless it passes a check
