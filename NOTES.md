@@ -1,12 +1,7 @@
 # Notes
 
 ## Open questions
-- **Which nights should the reason name when a booking with promised nights gets none?** Today it
-  names all that have no room, as for a new booking, and judges those of an extension at the
-  extension's place in the order. The alternative is to name only the promised ones.
-- **Does a late boat "arrive"?** If it was due before today and had no berth last night, but the
-  previous plan berths it tonight, it keeps its promised nights. Today none of them is marked
-  "arrives", since that note goes by the bookings file. The alternative is to mark tonight.
+None.
 
 ## Rules that must always hold
 1. A boat is never put in a berth that's too short, too narrow or too shallow for it.
@@ -28,6 +23,11 @@
     A previous plan that's still safe and covers the same nights is kept, unless one with fewer
     moves is found.
 11. A run that fails leaves the `--save` file as it was.
+12. A berth that `--free` lists has no visitor in the plan from that night until its "leave by" day,
+    or ever after if it has no limit.
+13. Rule 3 holds for a passing boat too. A holder's berth is listed only on a night when they're
+    away, and has to be left by the day of that return, so it never says "no limit".
+14. `--free` changes nothing else that's printed or saved.
 
 ## Other rules
 - Names of berths, references of bookings and headings are compared without regard to case, to
