@@ -4,7 +4,7 @@ import io
 import system
 import time
 import ./input
-import ./marina { Marina }
+import ./marina { Marina, Night }
 import ./planner { Answer }
 import ./replanning
 import ./report
@@ -21,6 +21,7 @@ data Options {
   save: cli.File?,              // also write the plan to this file, as CSV
   previous: cli.File?,          // a saved plan to carry on from
   today: time.Date?,            // the first night to plan, when carrying on
+  free: time.Date?,             // also list the berths that a passing boat could have that night
 } where (previous is none) == (today is none), "--previous and --today have to be given together"
 
 Options is cli.Cli {
@@ -30,7 +31,8 @@ Options is cli.Cli {
   effort as "--effort SECONDS",
   save as "--save FILE",
   previous as "--previous FILE",
-  today as "--today DATE"
+  today as "--today DATE",
+  free as "--free DATE"
 }
 
 data BadInput { message: Text }
@@ -66,12 +68,14 @@ data LostOutput { cause: io.Error }
 
 // The plan is printed in the middle of the save. So nothing is printed if the file can't be begun,
 // and the file is only replaced once all of the plan is out.
-fn print_and_save(answer: Answer, previous: [Spell], file: cli.File) -> u8 {
+fn print_and_save(answer: Answer, free_on: Night?, previous: [Spell], file: cli.File) -> u8 {
   io.save_with(file.path(), add => {
     add(spells.csv_text(spells.to_save(answer.plan, previous)))
 
     // With a closed pipe, `with_stdout` would end the program and leave the unfinished file behind.
-    report.write(answer, bytes => io.write_stdout(bytes)) catch e { fail LostOutput { cause: e } }
+    report.write(answer, free_on, bytes => io.write_stdout(bytes)) catch e {
+      fail LostOutput { cause: e }
+    }
   }) catch e {
     return match e {
       LostOutput(lost) if lost.cause.reason is :closed => 141
@@ -83,8 +87,8 @@ fn print_and_save(answer: Answer, previous: [Spell], file: cli.File) -> u8 {
   0
 }
 
-fn print(answer: Answer) -> u8 {
-  io.with_stdout(add => report.write(answer, add)) catch e { return report_lost_output(e) }
+fn print(answer: Answer, free_on: Night?) -> u8 {
+  io.with_stdout(add => report.write(answer, free_on, add)) catch e { return report_lost_output(e) }
   0
 }
 
@@ -101,16 +105,21 @@ fn main() -> u8 {
     return cli.report(e)
   }
 
+  if (options.free, options.today) is (some(free), some(today)) and free < today {
+    return report_error(2, "--free can't be before --today")
+  }
+
   if would_save_over_input(options) {
     return report_error(2, "--save names the berths, bookings or absences file")
   }
 
   (marina, previous) = read_marina(options) catch e { return report_error(2, e.message) }
   answer = planner.solve(marina, options.effort * search.work_per_second)
+  free_on = options.free?.day_number()
   exit_code = if options.save is some(file) {
-    print_and_save(answer, previous, file)
+    print_and_save(answer, free_on, previous, file)
   } else {
-    print(answer)
+    print(answer, free_on)
   }
 
   if exit_code != 0 { return exit_code }

@@ -5,6 +5,7 @@ import unicode
 import ./marina { Berth, Booking, Dimensions, Marina, Measure, Night, Nights, Stay, berth_during }
 import ./plan { Plan, Refusal }
 import ./planner { Answer }
+import ./vacancies { Vacancy }
 
 const weekdays: List<Text> = ["Mon", "Tue", "Wed", "Thu", "Fri", "Sat", "Sun"]
 
@@ -208,6 +209,21 @@ fn write_refusals<E>(plan: Plan, add: fn([u8]) fails E) {
   if not not_placed.is_empty() { add("Not placed\n{not_placed}\n") }
 }
 
+fn vacancy_row(vacancy: Vacancy, berths: [Berth]) -> List<Text> {
+  berth = berths[vacancy.berth]
+  [
+    berth.name,
+    Dimension.all.map(dimension => measure_text(dimension.of(berth.limits))).join(" x "),
+    if vacancy.leave_by is some(day) { "leave by {date(day)}" } else { "no limit" },
+  ]
+}
+
+fn free_section(plan: Plan, night: Night) -> Text {
+  var rows = vacancies.on_night(plan, night).map(each => vacancy_row(each, plan.marina.berths))
+  if rows.is_empty() { rows.push(["None"]) }
+  "Free on the night of {day_title(night)}\n{indented_table(rows)}\n"
+}
+
 pub fn warning(answer: Answer) -> Text? {
   // There's a warning whenever the plan has more moves than were shown to be needed.
   claim (result is not none) == (answer.plan.move_count() > answer.moves_needed)
@@ -234,7 +250,7 @@ fn summary(answer: Answer) -> Text {
 }
 
 // The summary comes last, since the end of a long plan is what stays on the screen.
-pub fn write<E>(answer: Answer, add: fn([u8]) fails E) {
+pub fn write<E>(answer: Answer, free_on: Night?, add: fn([u8]) fails E) {
   plan = answer.plan
   entries = entries_by_date(plan)
   write_nights(plan, entries, add)
@@ -246,5 +262,6 @@ pub fn write<E>(answer: Answer, add: fn([u8]) fails E) {
   if not changes.is_empty() { add("Changes\n{indented_table(changes)}\n") }
 
   write_refusals(plan, add)
+  if free_on is some(night) { add(free_section(plan, night)) }
   add(summary(answer))
 }
