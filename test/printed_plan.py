@@ -116,7 +116,25 @@ def refusal_lines(season, granted, reasons):
     return cut_short, not_placed
 
 
-def check(text, season, previous=None, today=None):
+def free_lines(season, places, free):
+    visited = {(berth.name, night) for nights in places.values() for night, berth in nights.items()}
+
+    # No berth becomes needed after the last stay and the last absence are over.
+    ends = [booking.nights.stop for booking in season.bookings]
+    ends += [absence.stop for berth in season.berths for absence in berth.absences]
+    ahead = range(free, max(free, *ends) + 1)
+
+    lines = []
+    for berth in season.berths:
+        busy = (n for n in ahead if (berth.name, n) in visited or not is_open(berth, n))
+        if (needed := next(busy, None)) != free:
+            limits = " x ".join(f"{limit:g}" for limit in berth.limits)
+            until = "no limit" if needed is None else f"leave by {day(needed)}"
+            lines.append(f"  {berth.name}  {limits}  {until}")
+    return lines or ["  None"]
+
+
+def check(text, season, previous=None, today=None, free=None):
     """`previous` has each booking's berth on each night of the previous plan, by name."""
     is_fresh = previous is None
     if is_fresh:
@@ -135,6 +153,10 @@ def check(text, season, previous=None, today=None):
     for heading, lines in zip(["Moves", "Changes", "Cut short", "Not placed"], sections):
         if lines:
             expected += [heading, *lines, ""]
+
+    if free is not None:
+        heading = f"Free on the night of {day_title(free)}"
+        expected += [heading, *free_lines(season, places, free), ""]
 
     booking_count = sum(booking.nights.stop > today for booking in season.bookings)
     expected.append(

@@ -31,14 +31,15 @@ def nights_where(lying, is_wanted):
     }
 
 
-def plan_again(season, today, effort):
+def plan_again(season, today, effort, free=None):
     """Returns the printed plan, and the share of the bookings that kept their berths."""
     previous = read_saved()
-    text = plan(season, effort, f"--previous plan.csv --today {day(today)} --save plan.csv")
+    options = f"--previous plan.csv --today {day(today)} --save plan.csv"
+    text = plan(season, effort, options if free is None else f"{options} --free {day(free)}")
     saved = read_saved()
     assert nights_where(saved, lambda n: n < today) == nights_where(previous, lambda n: n < today)
 
-    places = check(text, season, previous, today).places
+    places = check(text, season, previous, today, free).places
     assert nights_where(saved, lambda night: night >= today) == {
         (booking.reference, night): berth.name
         for booking, nights in places.items()
@@ -78,9 +79,9 @@ texts = ""
 for seed in range(12):
     rng, season = random.Random(seed), make_season(6 + seed, 40, seed)
     plan(season, 1, "--save plan.csv")
-    for today in [3, 10, 11, 25]:
+    for today, free in [(3, None), (10, 10), (11, 14), (25, 25)]:
         season = upset(season, rng)
-        texts += plan_again(season, today, effort=seed % 2)[0]
+        texts += plan_again(season, today, effort=seed % 2, free=free)[0]
 for words in ["Cut short", "due before today", "now not placed", "was not placed", "aren't away"]:
     assert words in texts, words
 
