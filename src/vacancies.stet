@@ -81,11 +81,6 @@ fn next_needed(plan: Plan, night: Night) -> List<Night?> {
     }
 
     for at, stay in outcome.stays() {
-      invariant are_needed_by(needed, plan, night)
-      invariant every earlier in 0..index {
-        every done in plan.outcomes[earlier].stays() { allows_for(needed, done, night) }
-      }
-
       invariant every done in outcome.stays()[..at] { allows_for(needed, done, night) }
 
       if stay.nights.end <= night { continue }
