@@ -84,6 +84,19 @@ made-up seasons, at the default effort:
 | 500 | 365 | 20 | 11 s | 4, with a warning | 247 of 19,061 |
 | 1,000 | 730 | 20 | 50 to 80 s | 1,985, down from about 5,000, with a warning | 19,616 of 79,400 |
 
+## What's free for a passing boat
+`--free DATE` adds a section just before the summary, with the berths that a boat could have that
+night without any change to the plan, in the order of the berths file, or else "None":
+
+    Free on the night of Fri 2027-07-02
+      V2   14 x 4.5 x 2.4  leave by 2027-07-04
+      A10  7.5 x 2.75 x 1  no limit
+
+The sizes are length, beam and draft. "Leave by" is the day when the berth is next needed, for a
+visitor who arrives or moves in, or for its holder's return. A holder's berth is listed only while
+they're away. DATE may be outside the season, but not before `--today`. Nothing is reserved, so the
+next run doesn't know that you gave a berth away.
+
 ## What's proved and what's tested
 **Checked on every run, by a check that's proved.** No plan is printed unless it passes a check
 (src/plan.stet and src/reasons.stet), and any plan that passes is proved to keep these rules:
@@ -119,6 +132,12 @@ alike, such as a Latin and a Cyrillic B, still make two berths.
   nights as the rows that were read. That the new plan has no night before today is checked on every
   save. Reading and writing those rows as CSV is only tested.
 
+**Proved about free berths** (src/vacancies.stet), before the list is put into words:
+- From DATE until its "leave by" day, or ever after if it has no limit, a listed berth has no visitor
+  in the plan, and any holder is away and doesn't return.
+- That day is after DATE, and a visitor or the holder really has the berth that night.
+- Every berth that's free on DATE is listed, once, in the order of the berths.
+
 **That the moves are the fewest isn't proved,** apart from two steps:
 - A plan has a warning just when it has more moves than the search says are needed. That this number
   isn't above the plan's moves is checked on every run.
@@ -141,7 +160,8 @@ alike, such as a Latin and a Cyrillic B, still make two berths.
   changed as by a model that tries everything. On large ones it may be more than is needed.
 - That what's saved from today on is the plan that's printed, and that a failed run, a crash or a
   failing disk leaves no half-written plan.
+- That `--free` changes nothing else that's printed or saved, and refuses a date before `--today`.
 - Reading the files and printing the plan. test/seasons.py checks every line that's printed for
   whole seasons, of up to 500 berths or three years. It works out the notes, the moves, the refusals
-  and their reasons for itself. test/replanning.py does the same for seasons that are planned again,
-  with their changes and saved files.
+  and their reasons, and the free berths for itself. test/replanning.py does the same for seasons
+  that are planned again, with their changes and saved files.
