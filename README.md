@@ -107,11 +107,12 @@ next run doesn't know that you gave a berth away.
 - Every booking is placed, cut short or refused. It has exactly one berth on each night until it
   leaves, and none on any other. A new booking is never cut short, and is refused if it was due
   before today.
-- Nobody else is turned away or cut short needlessly. Any other plan that keeps the first three
-  rules, however it moves the boats, has to take a night from an earlier booking to place a refused
-  new one, or to give any other one more night. "Earlier" follows the order in which room goes.
-- A promised night is never lost to a new booking or an extension. Another plan can only give it
-  back by taking a promised night from another booking.
+- Nobody else is turned away or cut short needlessly. However the boats are moved, placing a refused
+  new booking, or letting any other stay one night longer, would take a night from an earlier
+  booking. "Earlier" follows the order in which room goes.
+- A new booking or an extension never ends a promised stay: keeping it going would take a promised
+  night from another booking. But a stay ends at its first night without room, and its promised
+  nights after that may go to anyone.
 - Each reason is true. The booking is new and was due before today, or the boat fits no berth, or it
   fits one and the reason names at least one night of its stay. On a night that's put down to
   holders, no berth that it fits is open. On one that's put down to earlier bookings, such a berth
@@ -120,19 +121,24 @@ next run doesn't know that you gave a berth away.
   before, added up over the boats. That includes tonight, for a boat in port.
 
 That the planner always finds a plan that passes is only tested. If it didn't, the program would
-stop with an error. These proofs begin with the berths and bookings once they've been read, and end
-with the plan before it's put into words. They take each row of the berths file for a different
-berth. Refusing one that's listed twice is only tested, and letters from two alphabets that look
-alike, such as a Latin and a Cyrillic B, still make two berths.
+stop with an error.
+
+All the proofs, here and below, begin once the files have been read, and end before the answer is put
+into words or CSV. They take each row of the berths file for a different berth. Refusing one that's
+listed twice is only tested, and letters from two alphabets that look alike, such as a Latin and a
+Cyrillic B, still make two berths.
 
 **Proved about planning again** (src/replanning.stet and src/spells.stet):
-- Given a booking's rows in the previous plan, its nights from today on, whether and where it's in
-  port, and its promised nights are as defined above. Finding its rows by name is only tested.
+- Given a booking's rows in the previous plan, these are worked out as defined above: its nights from
+  today on, whether and where it's in port, and its promised nights.
 - Before today, the rows to be saved put just the same bookings in the same berths on the same
   nights as the rows that were read. That the new plan has no night before today is checked on every
-  save. Reading and writing those rows as CSV is only tested.
+  save.
 
-**Proved about free berths** (src/vacancies.stet), before the list is put into words:
+The code that feeds those two is only tested. It finds each booking's rows by name, passes on
+`--today`, and hands the planner every booking that has nights left, in the order of the file.
+
+**Proved about free berths** (src/vacancies.stet):
 - From DATE until its "leave by" day, or ever after if it has no limit, a listed berth has no visitor
   in the plan, and any holder is away and doesn't return.
 - That day is after DATE, and a visitor or the holder really has the berth that night.
@@ -141,8 +147,9 @@ alike, such as a Latin and a Cyrillic B, still make two berths.
 **That the moves are the fewest isn't proved,** apart from two steps:
 - A plan has a warning just when it has more moves than the search says are needed. That this number
   isn't above the plan's moves is checked on every run.
-- Branch and bound only calls a plan the best when it has been through every branch. That it's right
-  to give each one up is only tested.
+- The exhaustive search (branch and bound) skips no branch before it calls a plan the best. But it
+  rules branches out by a lower bound that's only tested, and that bound can also call a plan the
+  best without it.
 
 **Only tested:**
 - That the moves are the fewest when there's no warning, and that a warning's range is true.
