@@ -906,3 +906,194 @@ test "a free berth's name can't send codes to the terminal" with scenarios {
     expect text.contains("no limit") and not text.contains("\u{1b}")
   })
 }
+
+test "a boat that can't come early keeps its promised nights" with scenarios {
+  with_tool(() => {
+    write_file(
+      "berths.csv",
+      """
+        berth,length,beam,draft,holder
+        V1,10,3.5,1.8,
+        """,
+    )
+    write_file(
+      "bookings.csv",
+      """
+        booking,boat,arrives,departs,length,beam,draft
+        1,Tern,2027-07-02,2027-07-06,9,3,1.5
+        2,Skua,2027-07-02,2027-07-03,9,3,1.5
+        5,Auk,2027-07-04,2027-07-05,9,3,1.5
+        """,
+    )
+    write_file(
+      "plan.csv",
+      """
+        booking,berth,from,to
+        2,V1,2027-07-02,2027-07-03
+        1,V1,2027-07-03,2027-07-06
+        """,
+    )
+
+    expect printed("berths.csv bookings.csv --previous plan.csv --today 2027-07-01") == """
+      Night of Fri 2027-07-02
+        V1  Skua (2)  arrives, last night
+
+      Night of Sat 2027-07-03
+        V1  Tern (1)  arrives
+
+      Night of Sun 2027-07-04
+        V1  Tern (1)
+
+      Night of Mon 2027-07-05
+        V1  Tern (1)  last night
+
+      Cut short
+        Tern (1) has to arrive on 2027-07-03, not 2027-07-02
+          Earlier bookings need every open berth that it fits on the night of 2027-07-02.
+
+      Not placed
+        Auk (5), arriving 2027-07-04 and departing 2027-07-05
+          Earlier bookings need every open berth that it fits on the night of 2027-07-04.
+
+      Placed 2 of 3 bookings, with 0 moves.
+
+      """
+  })
+}
+
+test "early nights are granted backwards, and a stay can be cut short at both ends" with scenarios {
+  with_tool(() => {
+    write_file(
+      "berths.csv",
+      """
+        berth,length,beam,draft,holder
+        P1,12,4,2,Ada
+        """,
+    )
+    write_file(
+      "absences.csv",
+      """
+        berth,leaves,returns
+        P1,2027-07-01,2027-07-07
+        """,
+    )
+    write_file(
+      "bookings.csv",
+      """
+        booking,boat,arrives,departs,length,beam,draft
+        5,Auk,2027-07-02,2027-07-03,9,3,1.5
+        1,Tern,2027-07-01,2027-07-08,9,3,1.5
+        3,Petrel,2027-07-03,2027-07-04,9,3,1.5
+        4,Puffin,2027-07-01,2027-07-02,9,3,1.5
+        """,
+    )
+    write_file(
+      "plan.csv",
+      """
+        booking,berth,from,to
+        1,P1,2027-07-05,2027-07-06
+        """,
+    )
+
+    expect printed(
+      "berths.csv bookings.csv --absences absences.csv --previous plan.csv --today 2027-07-01"
+    ) == """
+      Night of Thu 2027-07-01
+        P1  Puffin (4)  arrives, last night, lent by Ada
+
+      Night of Fri 2027-07-02
+        P1  Auk (5)  arrives, last night, lent by Ada
+
+      Night of Sat 2027-07-03
+        P1  Tern (1)  arrives, lent by Ada
+
+      Night of Sun 2027-07-04
+        P1  Tern (1)  lent by Ada
+
+      Night of Mon 2027-07-05
+        P1  Tern (1)  lent by Ada
+
+      Night of Tue 2027-07-06
+        P1  Tern (1)  last night, lent by Ada
+
+      Changes
+        Thu 2027-07-01  Puffin (4)  was not placed, now P1
+        Fri 2027-07-02  Auk (5)     was not placed, now P1
+        Sat 2027-07-03  Tern (1)    was not placed, now P1
+
+      Cut short
+        Tern (1) has to arrive on 2027-07-03, not 2027-07-01
+          Earlier bookings need every open berth that it fits on the night of 2027-07-02.
+        Tern (1) has to leave on 2027-07-07, not 2027-07-08
+          It only fits berths whose holders aren't away on the night of 2027-07-07.
+
+      Not placed
+        Petrel (3), arriving 2027-07-03 and departing 2027-07-04
+          Earlier bookings need every open berth that it fits on the night of 2027-07-03.
+
+      Placed 3 of 4 bookings, with 0 moves.
+
+      """
+  })
+}
+
+test "a boat that was due before today may come early, but not if its promise has no room"
+    with scenarios {
+  with_tool(() => {
+    write_file(
+      "berths.csv",
+      """
+        berth,length,beam,draft,holder
+        V1,10,3.5,1.8,
+        P1,12,4,2,Ada
+        """,
+    )
+    write_file(
+      "absences.csv",
+      """
+        berth,leaves,returns
+        P1,2027-07-01,2027-07-04
+        """,
+    )
+    write_file(
+      "bookings.csv",
+      """
+        booking,boat,arrives,departs,length,beam,draft
+        1,Tern,2027-07-01,2027-07-04,9,3,1.5
+        2,Skua,2027-07-03,2027-07-05,11,3.8,1.9
+        3,Petrel,2027-07-02,2027-07-03,11,3.8,1.9
+        """,
+    )
+    write_file(
+      "plan.csv",
+      """
+        booking,berth,from,to
+        1,V1,2027-07-03,2027-07-04
+        2,P1,2027-07-04,2027-07-05
+        """,
+    )
+
+    expect printed(
+      "berths.csv bookings.csv --absences absences.csv --previous plan.csv --today 2027-07-02"
+    ) == """
+      Night of Fri 2027-07-02
+        V1  Tern (1)    arrives
+        P1  Petrel (3)  arrives, last night, lent by Ada
+
+      Night of Sat 2027-07-03
+        V1  Tern (1)  last night
+
+      Changes
+        Fri 2027-07-02  Tern (1)    was not placed, now V1
+        Fri 2027-07-02  Petrel (3)  was not placed, now P1
+        Sun 2027-07-04  Skua (2)    was P1, now not placed
+
+      Not placed
+        Skua (2), arriving 2027-07-03 and departing 2027-07-05
+          It only fits berths whose holders aren't away on the night of 2027-07-04.
+
+      Placed 2 of 3 bookings, with 0 moves.
+
+      """
+  })
+}
