@@ -1,3 +1,4 @@
+import random
 import ./examples { last_night, nights }
 import ./marina { Booking, berth_during }
 import ./model
@@ -88,6 +89,25 @@ test "a plan that's still safe is kept, unless one with fewer moves is found" (s
   if again.move_count() == first.move_count() {
     expect again.outcomes.map(outcome => copy outcome.stays())
       == first.outcomes.map(outcome => copy outcome.stays())
+  }
+}
+
+// This goes by the two plans alone, so it doesn't depend on which nights count as promised.
+test "whoever asks for more nights, at either end, nobody loses one that they had" (seed: u32) {
+  var rng = random.new(seed), replan = usual_replan(seed)
+  for edit booking in replan.marina.bookings {
+    booking.nights.start -= rng.below(3)
+    booking.nights.end += rng.below(3)
+  }
+
+  rng.shuffle(edit replan.marina.bookings)
+  plan = replan.solve(0).plan
+  for index, booking in replan.bookings_left() {
+    for night in replan.today..=last_night {
+      if replan.previous_berth(booking, night) is not none {
+        expect berth_on(plan, index, night) is not none
+      }
+    }
   }
 }
 

@@ -50,6 +50,13 @@ fn carry_on(booking: Booking, previous: [Stay], today: Night) -> Booking? {
     }
   }
 
+  // However its dates have changed, a boat that was given a night that it still wants isn't new.
+  claim if result is some(rest) {
+    every night in rest.nights.start..rest.nights.end {
+      if is_berthed(previous, night) { not rest.is_new() }
+    }
+  }
+
   if booking.nights.end <= today { return none }
 
   nights = Nights { start: max(booking.nights.start, today), end: booking.nights.end }
