@@ -10,12 +10,13 @@ None.
    of their return.
 4. Every booking that's planned is answered: it has exactly one berth on each night of its stay, or
    it has none at all and a true reason. Only a boat that's in port or has promised nights may be
-   cut short instead, at its first night without room, and with a true reason for that night.
+   cut short instead, at the nearest night without room, and with a true reason for that night.
 5. Nobody is turned away or cut short for a booking that's later in the order, or when moving other
    visitors would have made room. The order is the promised nights of boats in port, other promised
    nights, and then extensions and new bookings, and it goes by the bookings file within each.
 6. No plan for the accepted nights has fewer moves, or else the plan warns that there may be one.
-7. A promised night is never lost to a new booking or an extension.
+7. A promised night is never lost to a new booking or an extension, even if its boat asks to come
+   early.
 8. Planning again never rewrites a night before today, and every change of berth for a boat in port
    counts as a move.
 9. Rules 1 to 3 hold from today on, whatever the previous plan says.
@@ -44,6 +45,9 @@ None.
 - `--save` is refused, with exit code 2, if it names the berths, bookings or absences file.
 - Nothing is saved unless the whole plan was printed, so `| head` can stop a save.
 - A new booking that was due before today is given that reason alone, even if it fits no berth.
+- "Cut short" is in the order of the bookings file, with a boat's "has to arrive on" just before its
+  "has to leave on". The date after "not" is the booking's own, even if that's before today.
+- A boat that's "Not placed" is told all its nights without room, early ones included.
 - Rows of a previous plan that follow on in one berth are saved as one, and names are saved as the
   berths and bookings files spell them.
 - After a run that ended with a warning, planning again may find fewer moves, and so change promised

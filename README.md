@@ -62,16 +62,19 @@ and saving copies the earlier ones from the previous plan.
 
 - A boat is *in port* if its booking includes last night and the previous plan berthed it then.
   Another berth tonight is a move.
-- A booking's *promised* nights run from its first night from today on, for as long as the previous
-  plan berths it anywhere. Its later nights are an *extension*, as are all those of a boat in port
-  with none promised.
+- A booking's *promised* nights begin at the first night, from today on, that it asks for and the
+  previous plan berths it, which has to be tonight for a boat in port. They run for as long as that
+  plan berths it anywhere. Its other nights from today on, earlier or later, are an *extension*, as
+  are all those of a boat in port with none promised.
 - Any other booking is *new*, and is refused if it was due before today.
 
 Room goes to the promised nights of boats in port, then to other promised nights, and then to
 extensions and new bookings, by the bookings file within each step. A new booking gets all its
-nights or none. Any other stays until its first night without room, and is listed under "Cut short",
-or under "Not placed" if that leaves it no night. "Changes" gives the first night on which each
-booking's berth, or lack of one, differs from the previous plan.
+nights or none. Any other's are granted forwards and backwards from its first promised night (or
+from tonight, if it's in port) until one has no room. It's then listed under "Cut short", as "has to
+arrive on" or "has to leave on" or both, or under "Not placed" if that first night has no room. A
+boat that isn't in port has its first planned night marked "arrives". "Changes" gives the first
+night on which each booking's berth, or lack of one, differs from the previous plan.
 
 The fewest moves still come first, so saving one move can change many promised berths. A quarter of
 the effort then goes on changing as few bookings as it can. Carrying on a fifth of the way through
@@ -104,11 +107,11 @@ next run doesn't know that you gave a berth away.
 - No berth has two boats on one night.
 - A holder's berth is used only on nights inside a declared absence, and never on the night of a
   declared return.
-- Every booking is placed, cut short or refused. It has exactly one berth on each night until it
-  leaves, and none on any other. A new booking is never cut short, and is refused if it was due
-  before today.
+- Every booking is placed, cut short or refused. It has exactly one berth on each night from when it
+  arrives until it leaves, and none on any other. A boat that's placed never has to arrive after its
+  first promised night. A new booking is never cut short, and is refused if it was due before today.
 - Nobody else is turned away or cut short needlessly. However the boats are moved, placing a refused
-  new booking, or letting any other stay one night longer, would take a night from an earlier
+  new booking, or giving any other one more night at either end, would take a night from an earlier
   booking. "Earlier" follows the order in which room goes.
 - A new booking or an extension never ends a promised stay: keeping it going would take a promised
   night from another booking. But a stay ends at its first night without room, and its promised
@@ -160,8 +163,8 @@ The code that feeds those two is only tested. It finds each booking's rows by na
   - test/fewest_moves.py plans seasons that are built around a known best plan, with up to 140
     berths. It also plans 48-berth seasons forwards and backwards in time, and neither plan may have
     fewer moves than the other says are needed.
-- That a reason names all of the nights without room, or just the first for a stay that's cut short,
-  and which dimensions a boat is too big in.
+- That a reason names all of the nights without room, or just the nearest for a stay that's cut
+  short, and which dimensions a boat is too big in.
 - That a previous plan that's still safe is kept unless one with fewer moves is found, and that no
   booking is changed that could simply have its berths back. On 3,000 small marinas, as few are
   changed as by a model that tries everything. On large ones it may be more than is needed.

@@ -3,41 +3,63 @@
 // taken alone, has a berth for it and for every boat that was seated before it. That's a bipartite
 // matching.
 import bitset { BitSet }
-import ./marina { Booking, Marina, Night, Nights, Step }
+import ./marina { Booking, Marina, Nights, Step }
 import ./plan { Refusal }
 import ./puzzle { Grant }
 import ./seating { Seating, Shift, fitting_berths, open_berths }
 import ./timeline { Timeline }
 
-// Adds nights to a list that's in order, and joins them to the last if they follow on from it.
-fn add_nights(edit list: List<Nights>, nights: Nights) {
-  if edit list.last() is some(last) and last.end == nights.start {
-    last.end = nights.end
-  } else {
-    list.push(nights)
+// What a booking gets. Outcome has the same cases, once there are berths for the nights.
+pub type Verdict =
+  | accepted
+  | cut_short(nights: Nights, before: Refusal?, after: Refusal?)
+  | refused(Refusal)
+
+// Puts the nights in order, and joins those that follow on.
+fn joined(parts: [Nights]) -> List<Nights> {
+  var list = List<Nights>()
+  for nights in parts.sorted_by(part => part.start) {
+    if edit list.last() is some(last) and last.end == nights.start {
+      last.end = nights.end
+    } else {
+      list.push(nights)
+    }
   }
+
+  list
 }
 
-// A booking's nights without room, in order. Refusal says what the two kinds are.
+// A booking's periods without room. Refusal says what the two kinds are.
 data Shortage { closed: List<Nights> = [], full: List<Nights> = [] }
 
-fn Shortage.is_empty(self) -> Bool { @closed.is_empty() and @full.is_empty() }
+// A new booking gets all its nights or none. Any other gets those around its anchor, as far as the
+// nearest night without room on each side.
+fn Shortage.nights_left(self, booking: Booking) -> Nights? {
+  var nights = booking.nights
+  for short in @closed + @full {
+    if booking.is_new() or short.has(booking.anchor()) { return none }
 
-fn first_night(closed: [Nights], full: [Nights]) -> Night? {
-  (closed + full).map(nights => nights.start).min()
+    if short.start < booking.anchor() {
+      nights.start = max(nights.start, short.end)
+    } else {
+      nights.end = min(nights.end, short.start)
+    }
+  }
+
+  nights
 }
 
-// The nights that a booking gets, given the answer that it had from `refusals`.
-fn granted_nights(booking: Booking, refusal: Refusal?) -> Nights? {
-  reason = refusal else return booking.nights
-  :no_room(closed, full) = reason else return none
-  end = try first_night(closed, full)
-  if booking.is_new() or end == booking.nights.start { return none }
-  Nights { start: booking.nights.start, end }
+// Returns none if the night wasn't short of room.
+fn Shortage.refusal_on(self, night: Int) -> Refusal? {
+  is_closed = @closed.any(nights => nights.has(night))
+  if not is_closed and not @full.any(nights => nights.has(night)) { return none }
+
+  named = Nights { start: night, end: night + 1 }
+  if is_closed { :no_room([named], []) } else { :no_room([], [named]) }
 }
 
-// Seats the booking for its nights in one step. A new one gets all of them or none, and any other
-// gets those before its first night without room. Those without room are added to `shortage`.
+// Seats the booking for the nights that it gets in one step. Those without room are added to
+// `shortage`.
 fn seat(
   index: Size,
   booking: Booking,
@@ -54,35 +76,33 @@ fn seat(
     if booking.step_on(nights.start) != step { continue }
 
     if not seatings[period].open.has_any(fitting[index]) {
-      add_nights(edit shortage.closed, nights)
+      shortage.closed.push(nights)
     } else if seatings[period].make_room(index, fitting) is some(chain) {
-      if shortage.is_empty() { chains.push((period, chain)) }
+      chains.push((period, chain))
     } else {
-      add_nights(edit shortage.full, nights)
+      shortage.full.push(nights)
     }
   }
 
-  if booking.is_new() and not shortage.is_empty() { return }
-
-  for (period, chain) in chains { seatings[period].apply(chain) }
+  granted = shortage.nights_left(booking) else return
+  for (period, chain) in chains {
+    if granted.includes(timeline.nights(period)) { seatings[period].apply(chain) }
+  }
 }
 
-fn refusal_of(booking: Booking, fitting: BitSet, shortage: Shortage) -> Refusal? {
-  if booking.is_overdue() { return :overdue }
-  if fitting.is_empty() { return :too_big }
-  if shortage.is_empty() { return none }
+fn verdict_of(booking: Booking, fitting: BitSet, shortage: Shortage) -> Verdict {
+  if booking.is_overdue() { return :refused(:overdue) }
+  if fitting.is_empty() { return :refused(:too_big) }
 
-  refusal: Refusal = :no_room(shortage.closed, shortage.full)
-  granted = granted_nights(booking, refusal) else return refusal
+  granted = shortage.nights_left(booking)
+    else return :refused(:no_room(joined(shortage.closed), joined(shortage.full)))
+  if granted == booking.nights { return :accepted }
 
-  // A stay that's cut short is only told about the night that ends it.
-  night = Nights { start: granted.end, end: granted.end + 1 }
-  is_closed = shortage.closed.any(nights => nights.includes(night))
-  if is_closed { :no_room([night], []) } else { :no_room([], [night]) }
+  // A stay that's cut short is only told about the night that stops it at each end.
+  :cut_short(granted, shortage.refusal_on(granted.start - 1), shortage.refusal_on(granted.end))
 }
 
-// Returns why each booking is refused or cut short, or none if it gets all its nights.
-pub fn refusals(marina: Marina, timeline: Timeline) -> List<Refusal?> {
+pub fn verdicts(marina: Marina, timeline: Timeline) -> List<Verdict> {
   fitting = marina.bookings.map(booking => fitting_berths(marina.berths, booking))
 
   // These only show that there's room, and take no account of moves.
@@ -99,15 +119,18 @@ pub fn refusals(marina: Marina, timeline: Timeline) -> List<Refusal?> {
   }
 
   List.filled_by(shortages.size, index => {
-    refusal_of(marina.bookings[index], fitting[index], shortages[index])
+    verdict_of(marina.bookings[index], fitting[index], shortages[index])
   })
 }
 
-pub fn grants(marina: Marina, answers: [Refusal?]) -> List<Grant> {
+pub fn grants(marina: Marina, answers: [Verdict]) -> List<Grant> {
   var granted = List<Grant>()
-  for booking, refusal in answers {
-    nights = granted_nights(marina.bookings[booking], refusal) else continue
-    granted.push(Grant { booking, nights })
+  for booking, verdict in answers {
+    match verdict {
+      :accepted => granted.push(Grant { booking, nights: marina.bookings[booking].nights })
+      :cut_short(nights, _, _) => granted.push(Grant { booking, nights })
+      :refused(_) => {}
+    }
   }
 
   granted

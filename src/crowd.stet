@@ -24,16 +24,18 @@ spec fn fits_none(boat: Int, spare: [Size], draft: Draft) -> Bool {
 spec fn is_occupant(boat: Int, berth: Int, nights: Nights, draft: Draft) -> Bool {
   draft.marina.bookings.get(boat) is some(booking)
     and draft.outcomes.get(boat) is some(outcome)
-    and booking.nights.start <= nights.start
+    and outcome.arrival_day(booking) <= nights.start
     and nights.end <= outcome.leaving_day(booking)
     and berth_during(outcome.stays(), nights.start) == berth
 }
 
-// Even on the last of the nights, the boat comes before the booking at `index` in this step.
+// On all of the nights, the boat comes before the booking at `index` in this step.
 spec fn is_ahead(boat: Int, index: Int, step: Step, nights: Nights, draft: Draft) -> Bool {
   booking = draft.marina.bookings.get(boat) else return false
-  rank(booking, nights.end - 1) < Int(step)
-    or (rank(booking, nights.end - 1) == Int(step) and boat < index)
+
+  // Promised nights are unbroken, so no night in between comes later in the order than both ends.
+  latest = max(rank(booking, nights.start), rank(booking, nights.end - 1))
+  latest < Int(step) or (latest == Int(step) and boat < index)
 }
 
 // The berth is open, and isn't spare.
@@ -136,8 +138,9 @@ fn Crowd.shuts_out(edit self, index: Size, draft: Draft) -> Bool {
       occupant = @occupants[berth] else return false
       booking = draft.marina.bookings[occupant]
       outcome = draft.outcomes[occupant]
-      if (Int(booking.step_on(@nights.end - 1)), occupant) >= (Int(@step), index) { return false }
-      if @nights.start < booking.nights.start { return false }
+      latest = max(Int(booking.step_on(@nights.start)), Int(booking.step_on(@nights.end - 1)))
+      if (latest, occupant) >= (Int(@step), index) { return false }
+      if @nights.start < outcome.arrival_day(booking) { return false }
       if outcome.leaving_day(booking) < @nights.end { return false }
       if berth_during(outcome.stays(), @nights.start) != berth { return false }
       waiting.push(occupant)

@@ -29,8 +29,12 @@ pub fn booking(size: Dimensions, start: Int, end: Int) -> Booking {
 
 // The booking as it's left by a previous plan that had its first nights in berth 0.
 pub fn promised(wanted: Booking, count: Size) -> Booking {
-  start = wanted.nights.start
-  Booking { ..wanted, promised_count: count, previous: [stay(0, start, start + count)] }
+  promised_only(wanted, wanted.nights.start, wanted.nights.start + count)
+}
+
+// The same, for any of its nights.
+pub fn promised_only(wanted: Booking, start: Int, end: Int) -> Booking {
+  Booking { ..wanted, promised: nights(start, end), previous: [stay(0, start, end)] }
 }
 
 pub fn in_port(wanted: Booking, last_berth: Size) -> Booking {

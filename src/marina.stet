@@ -73,12 +73,15 @@ pub data Booking {
   due_since: Night? = none,   // its day of arrival, if that's before today
   last_berth: Size? = none,   // where it lay last night, if it's in port
   previous: List<Stay> = [],  // its stays in the previous plan that have any of its nights
-  promised_count: Size = 0,   // how many of its nights are promised, starting with the first
+  promised: Nights? = none,   // any nights before or after these are an extension
 }
 
 pub fn Booking.arrival(self) -> Night { @due_since else @nights.start }
 
-pub fn Booking.is_new(self) -> Bool { @promised_count == 0 and @last_berth is none }
+// A stay is granted outwards from this night, so a boat that can't have it has none.
+pub fn Booking.anchor(self) -> Night { @promised?.start else @nights.start }
+
+pub fn Booking.is_new(self) -> Bool { @promised is none and @last_berth is none }
 
 pub fn Booking.is_overdue(self) -> Bool { @is_new() and @due_since is not none }
 
@@ -89,7 +92,7 @@ pub type Step =
   | unpromised  // extensions and new bookings
 
 pub fn Booking.step_on(self, night: Night) -> Step {
-  if night >= @nights.start + @promised_count {
+  if not (@promised is some(promised) and promised.has(night)) {
     :unpromised
   } else if @last_berth is none {
     :promised

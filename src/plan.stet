@@ -15,33 +15,45 @@ pub type Refusal =
 // A placed booking's stays are in order of date, with a move between each and the next.
 pub type Outcome =
   | placed(List<Stay>)
-  | cut_short(List<Stay>, Refusal)  // The refusal is for the night after the last stay.
+  // The refusals are for the night before the first stay, and the night after the last.
+  | cut_short(stays: List<Stay>, before: Refusal?, after: Refusal?)
   | refused(Refusal)
 
 pub fn Outcome.stays(self) -> [Stay] {
   match self {
-    :placed(stays) | :cut_short(stays, _) => stays
+    :placed(stays) | :cut_short(stays, _, _) => stays
     :refused(_) => []
   }
 }
 
-pub fn Outcome.refusal(self) -> read Refusal? {
+// Why it doesn't have the night before its day of arrival, if it asked for that.
+pub fn Outcome.refusal_before(self) -> read Refusal? {
+  :cut_short(_, some(refusal), _) = self else return none
+  refusal
+}
+
+// Why it doesn't have the night of its leaving day, if it asked for that.
+pub fn Outcome.refusal_after(self) -> read Refusal? {
   match self {
-    :placed(_) => none
-    :cut_short(_, refusal) | :refused(refusal) => refusal
+    :placed(_) | :cut_short(_, _, none) => none
+    :cut_short(_, _, some(refusal)) | :refused(refusal) => refusal
   }
 }
 
-// The first night on which the booking has no berth, which is its departure if it has them all.
+// The booking has a berth from this day up to its leaving day. For a refusal, both are its anchor.
+pub fn Outcome.arrival_day(self, booking: Booking) -> Night {
+  if @stays().first() is some(first) { first.nights.start } else { booking.anchor() }
+}
+
 pub fn Outcome.leaving_day(self, booking: Booking) -> Night {
-  if @stays().last() is some(last) { last.nights.end } else { booking.nights.start }
+  if @stays().last() is some(last) { last.nights.end } else { booking.anchor() }
 }
 
 pub type Plan { pub readonly marina: Marina, pub readonly outcomes: List<Outcome> }
   // Every booking is answered, each boat has a safe berth on each night, and none shares one.
   claim is_workable(@outcomes, @marina)
   claim every index, outcome in @outcomes {
-    is_itinerary(outcome.stays(), @marina.bookings[index].nights.start)
+    is_itinerary(outcome.stays(), outcome.arrival_day(@marina.bookings[index]))
   }
   // A new booking gets all its nights or none, and none if it was due before today.
   claim every index, outcome in @outcomes {
@@ -50,11 +62,9 @@ pub type Plan { pub readonly marina: Marina, pub readonly outcomes: List<Outcome
         or (outcome is :placed(_) and @marina.bookings[index].due_since is none)
     }
   }
-  // The reason for each refusal is true, and so is that for each stay that's cut short.
-  claim every index, outcome in @outcomes {
-    if outcome is :refused(refusal) | :cut_short(_, refusal) {
-      reasons.is_true(refusal, index, Draft { marina: @marina, outcomes: @outcomes })
-    }
+  // The reason for each refusal is true, and so is that for each end of a stay that's cut short.
+  claim every index in 0..@outcomes.size {
+    reasons.is_explained(index, Draft { marina: @marina, outcomes: @outcomes })
   }
 
 // What any plan has to do for the bookings that it places, whoever made it and whomever it refuses.
@@ -69,19 +79,27 @@ spec fn is_workable(outcomes: [Outcome], marina: Marina) -> Bool {
     }
 }
 
-// The boat has exactly one berth on each night of its booking until it leaves, and none on any
-// other. It only leaves early if the outcome says so.
+// The boat has exactly one berth on each night from when it arrives until it leaves, and none on
+// any other. It only arrives late or leaves early if the outcome gives a reason, and it can't
+// arrive late if it's in port, or later than it was promised.
 spec fn houses(outcome: Outcome, booking: Booking) -> Bool {
-  leaves = outcome.leaving_day(booking)
+  (arrives, leaves) = (outcome.arrival_day(booking), outcome.leaving_day(booking))
   is_as_said = match outcome {
-    :placed(_) => leaves == booking.nights.end
-    :cut_short(_, _) => booking.nights.start < leaves < booking.nights.end
-    :refused(_) => leaves == booking.nights.start
+    :placed(_) => arrives == booking.nights.start and leaves == booking.nights.end
+    :cut_short(_, before, after) => booking.nights.start
+        <= arrives
+        <= booking.anchor()
+        < leaves
+        <= booking.nights.end
+      and (before is none) == (arrives == booking.nights.start)
+      and (after is none) == (leaves == booking.nights.end)
+      and if before is none { after is not none } else { booking.last_berth is none }
+    :refused(_) => arrives == leaves
   }
 
   is_as_said and every night: Int {
     outcome.stays().count(stay => stay.nights.start <= night < stay.nights.end)
-      == if booking.nights.start <= night < leaves { 1 } else { 0 }
+      == if arrives <= night < leaves { 1 } else { 0 }
   }
 }
 
@@ -118,19 +136,20 @@ spec fn never_share(one: Outcome, other: Outcome) -> Bool {
   }
 }
 
-// Whether the stays follow on from one another, from the booking's first night to the day that the
-// outcome says, with a real move between each and the next.
+// Whether the stays follow on from one another, over the nights that the outcome says, with a real
+// move between each and the next.
 fn is_unbroken(outcome: Outcome, booking: Booking) -> Bool {
-  claim result == (is_itinerary(outcome.stays(), booking.nights.start) and houses(outcome, booking))
+  claim result
+    == (is_itinerary(outcome.stays(), outcome.arrival_day(booking)) and houses(outcome, booking))
 
   stays = outcome.stays()
-  var reached = booking.nights.start
+  arrives = outcome.arrival_day(booking)
+  var reached = arrives
   for index, stay in stays {
-    invariant if index > 0 { stays[0].nights.start == booking.nights.start }
-    invariant reached == if index > 0 { stays[index - 1].nights.end } else { booking.nights.start }
+    invariant reached == if index > 0 { stays[index - 1].nights.end } else { arrives }
     invariant every night: Int {
       stays[..index].count(done => done.nights.start <= night < done.nights.end)
-        == if booking.nights.start <= night < reached { 1 } else { 0 }
+        == if arrives <= night < reached { 1 } else { 0 }
     }
 
     if stay.nights.start != reached { return false }
@@ -138,9 +157,13 @@ fn is_unbroken(outcome: Outcome, booking: Booking) -> Bool {
     reached = stay.nights.end
   }
 
+  Nights { start, end } = booking.nights
   match outcome {
-    :placed(_) => reached == booking.nights.end
-    :cut_short(_, _) => booking.nights.start < reached < booking.nights.end
+    :placed(_) => arrives == start and reached == end
+    :cut_short(_, before, after) => start <= arrives <= booking.anchor() < reached <= end
+      and (before is none) == (arrives == start)
+      and (after is none) == (reached == end)
+      and if before is none { after is not none } else { booking.last_berth is none }
     :refused(_) => true
   }
 }
@@ -197,7 +220,7 @@ pub fn Plan.checked(take marina: Marina, take outcomes: List<Outcome>) -> Plan? 
     booking = marina.bookings[index]
     if not is_unbroken(outcome, booking) { return none }
     if not outcome.stays().all(stay => is_allowed(stay, booking, marina.berths)) { return none }
-    if booking.is_new() and outcome is :cut_short(_, _) { return none }
+    if booking.is_new() and outcome is :cut_short(_, _, _) { return none }
     if booking.is_overdue() and outcome is not :refused(_) { return none }
   }
 
@@ -228,7 +251,7 @@ spec fn moves_tonight(stays: [Stay], booking: Booking) -> Bool {
 spec fn nights_with_a_move(outcome: Outcome, booking: Booking) -> Int {
   stays = outcome.stays()
   Int(moves_tonight(stays, booking))
-    + range_list(booking.nights.start, outcome.leaving_day(booking))
+    + range_list(outcome.arrival_day(booking), outcome.leaving_day(booking))
       .count(night => moves_on(stays, night))
 }
 
@@ -264,6 +287,12 @@ spec fn loses(boat: Int, night: Int, plan: Plan, rival: [Outcome]) -> Bool {
     and not has_berth(other, night)
 }
 
+// The night is the next that the booking would get, at one end of its stay or the other.
+spec fn is_next_to(night: Int, outcome: Outcome, booking: Booking) -> Bool {
+  night == outcome.leaving_day(booking)
+    or (outcome is not :refused(_) and night == outcome.arrival_day(booking) - 1)
+}
+
 // Nobody is turned away who could have been taken. However a rival plan moves the boats around, and
 // whichever later bookings it drops, it has to take a night from an earlier one to place a new
 // booking that was refused.
@@ -281,11 +310,11 @@ pub proof fn no_refusal_is_needless(plan: Plan, rival: [Outcome], index: Size) {
   if plan.outcomes[index] is :refused(refusal) { rival_disproves(refusal, index, plan, rival) }
 }
 
-// The same goes for giving any other booking even one more night.
+// The same goes for giving any other booking even one more night, at either end.
 pub proof fn no_stay_ends_needlessly(plan: Plan, rival: [Outcome], index: Size, night: Int) {
   require is_workable(rival, plan.marina), index < rival.size
   require not reasons.is_new(plan.marina.bookings[index])
-  require night == plan.outcomes[index].leaving_day(plan.marina.bookings[index])
+  require is_next_to(night, plan.outcomes[index], plan.marina.bookings[index])
   require has_berth(rival[index], night)
   claim any earlier in 0..rival.size {
     reasons.comes_before(earlier, index, night, plan.marina) and loses(earlier, night, plan, rival)
@@ -318,5 +347,7 @@ pub proof fn promises_only_yield_to_promises(
   booking = plan.marina.bookings[index]
   leaves = plan.outcomes[index].leaving_day(booking)
   berthed_until_leaving(plan.outcomes[index], booking, night)
+  berthed_until_leaving(rival[index], booking, night)
+  berthed_until_leaving(rival[index], booking, leaves)
   no_stay_ends_needlessly(plan, rival, index, leaves)
 }

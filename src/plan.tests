@@ -1,5 +1,5 @@
 import ./examples {
-  booking, dimensions, held_berth, in_port, nights, promised, stay, visitor_berth,
+  booking, dimensions, held_berth, in_port, nights, promised, promised_only, stay, visitor_berth,
 }
 
 fn sample_marina() -> Marina {
@@ -77,7 +77,7 @@ fn checked_alone(wanted: Booking, outcome: Outcome, berth_count: Size = 1) -> Pl
 }
 
 fn cut_short_on(night: Int, named: Int) -> Outcome {
-  :cut_short([stay(0, 1, night)], :no_room([nights(named, named + 1)], []))
+  :cut_short([stay(0, 1, night)], none, :no_room([nights(named, named + 1)], []))
 }
 
 test "only a booking that isn't new may be cut short, and only at its first night without room" {
@@ -90,6 +90,24 @@ test "only a booking that isn't new may be cut short, and only at its first nigh
   expect checked_alone(known, cut_short_on(3, 4)) is none
   expect checked_alone(known, :refused(:no_room([nights(3, 5)], []))) is none
   expect checked_alone(known, :placed([stay(0, 1, 3)])) is none
+}
+
+fn arriving_on(night: Int, named: Int?) -> Outcome {
+  before = named.map(short => Refusal.no_room([nights(short, short + 1)], []))
+  :cut_short([stay(0, night, 3)], before, none)
+}
+
+test "a boat may only arrive late for a promise, and with a true reason for the night before" {
+  wanted = booking(dimensions(10), -1, 3)
+  early = promised_only(wanted, 2, 3)
+  expect checked_alone(early, arriving_on(1, 0)) is not none
+  expect checked_alone(early, arriving_on(1, none)) is none
+  expect checked_alone(early, arriving_on(1, -1)) is none
+  expect checked_alone(early, arriving_on(2, each(0, 1))) is none
+  expect checked_alone(early, :refused(:no_room([nights(-1, 1)], []))) is none
+
+  other = each(wanted, promised(wanted, 4), in_port(wanted, 0), in_port(early, 0))
+  expect checked_alone(other, arriving_on(1, 0)) is none
 }
 
 test "a new booking that was due before today has to be refused, and no other may be for that" {

@@ -1,7 +1,7 @@
 // Makes the plan: decides which bookings to accept, and then where they lie.
-import ./admission
+import ./admission { Verdict }
 import ./marina { Marina, Stay }
-import ./plan { Outcome, Plan, Refusal }
+import ./plan { Outcome, Plan }
 import ./puzzle { Route, split }
 import ./search
 import ./timeline { Timeline }
@@ -25,9 +25,12 @@ fn stays_along(route: Route, first_period: Size, timeline: Timeline) -> List<Sta
   stays
 }
 
-fn outcome_of(stays: [Stay], refusal: Refusal?) -> Outcome {
-  reason = refusal else return :placed(stays)
-  if stays.is_empty() { :refused(reason) } else { :cut_short(stays, reason) }
+fn outcome_of(stays: [Stay], verdict: Verdict) -> Outcome {
+  match verdict {
+    :accepted => :placed(stays)
+    :cut_short(_, before, after) => :cut_short(stays, before, after)
+    :refused(refusal) => :refused(refusal)
+  }
 }
 
 pub fn solve(take marina: Marina, work: search.Work) -> Answer {
@@ -35,10 +38,10 @@ pub fn solve(take marina: Marina, work: search.Work) -> Answer {
   claim result.plan.marina == old marina
 
   timeline = Timeline(marina)
-  refusals = admission.refusals(marina, timeline)
-  puzzles = split(marina, timeline, admission.grants(marina, refusals))
+  verdicts = admission.verdicts(marina, timeline)
+  puzzles = split(marina, timeline, admission.grants(marina, verdicts))
   progress = search.run(puzzles, work)
-  var stays = List.filled(refusals.size, List<Stay>())
+  var stays = List.filled(verdicts.size, List<Stay>())
   for index, puzzle in puzzles {
     for boat, route in progress[index].routes {
       first_period = puzzle.first_period + puzzle.spans[boat].start
@@ -46,7 +49,7 @@ pub fn solve(take marina: Marina, work: search.Work) -> Answer {
     }
   }
 
-  outcomes = List.filled_by(refusals.size, index => outcome_of(stays[index], refusals[index]))
+  outcomes = List.filled_by(verdicts.size, index => outcome_of(stays[index], verdicts[index]))
   plan = Plan.checked(marina, outcomes) else panic("the search keeps the marina's rules")
   Answer { plan, moves_needed: progress.sum(each => each.moves_needed) }
 }

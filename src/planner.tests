@@ -31,11 +31,11 @@ test "a stay of thousands of years is planned like any other" {
 
 test "places just the bookings that were accepted" (seed: u32) {
   marina = small_marina(seed)
-  refusals = solve(marina, a_little_work).plan.outcomes.map(outcome => {
-    if outcome is :refused(reason) { some(reason) } else { none }
+  verdicts = solve(marina, a_little_work).plan.outcomes.map(outcome => {
+    if outcome is :refused(reason) { Verdict.refused(reason) } else { Verdict.accepted }
   })
 
-  expect refusals == admission.refusals(marina, Timeline(marina))
+  expect verdicts == admission.verdicts(marina, Timeline(marina))
 }
 
 test "finds a plan with no moves that's hidden in a full marina" {
@@ -72,8 +72,8 @@ fn placed_bookings(plan: Plan) -> List<Booking> {
   var placed = List<Booking>()
   for index, outcome in plan.outcomes {
     last = outcome.stays().last() else continue
-    wanted = plan.marina.bookings[index]
-    placed.push(Booking { ..wanted, nights: nights(wanted.nights.start, last.nights.end) })
+    granted = nights(outcome.stays()[0].nights.start, last.nights.end)
+    placed.push(Booking { ..plan.marina.bookings[index], nights: granted })
   }
 
   placed

@@ -1,27 +1,20 @@
 // Gives boats their promised berths back, where that takes no more moves and disturbs nobody.
 import bitset { BitSet }
-import ./puzzle { Puzzle, Route, count_moves_from }
+import ./puzzle { Promise, Puzzle, Route, count_moves_from }
 
-// How many periods in a row the berth is free for, from `start` and up to `end` at most.
-fn free_run(berth: Size, start: Size, end: Size, free: [BitSet]) -> Size {
-  free[start..end].find_where(berths => not berths.has(berth)) else end - start
+// How many of the periods the berth is free for, before the first that it isn't.
+fn free_run(berth: Size, periods: [Size], free: [BitSet]) -> Size {
+  periods.find_where(period => not free[period].has(berth)) else periods.size
 }
 
-// The route with the fewest moves that keeps the boat's promise and uses only free berths, if there
-// is one. The boat has to have some way through them.
-fn promised_route(boat: Size, puzzle: Puzzle, free: [BitSet]) -> Route? {
-  span = puzzle.spans[boat]
-  var route = puzzle.promised[boat]
-  for step, berth in route {
-    if not free[span.start + step].has(berth) { return none }
-  }
-
-  // In an extension it stays put while it can, and then goes where it can stay the longest.
-  for period in span.start + route.size..span.end {
-    var berth = route[route.size - 1]
+// The berths for an extension, whose periods lead away from a promised one in the berth `from`. The
+// boat stays put while it can, and then goes where it can stay the longest.
+fn extension(from: Size, periods: [Size], fitting: BitSet, free: [BitSet]) -> Route {
+  var route = Route(), berth = from
+  for step, period in periods {
     if not free[period].has(berth) {
-      choices = free[period].list().filter(each => puzzle.fitting[boat].has(each))
-      berth = choices.max_by(each => free_run(each, period, span.end, free))
+      choices = free[period].list().filter(each => fitting.has(each))
+      berth = choices.max_by(each => free_run(each, periods[step..], free))
         else panic("the boat had a berth in this period")
     }
 
@@ -29,6 +22,22 @@ fn promised_route(boat: Size, puzzle: Puzzle, free: [BitSet]) -> Route? {
   }
 
   route
+}
+
+// The route with the fewest moves that keeps the boat's promise and uses only free berths, if there
+// is one. The boat has to have some way through them.
+fn promised_route(boat: Size, puzzle: Puzzle, free: [BitSet]) -> Route? {
+  span = puzzle.spans[boat]
+  Promise { first_step, berths } = puzzle.promised[boat]
+  periods = List<Size>.filled_by(span.end - span.start, step => span.start + step)
+  for step, berth in berths {
+    if not free[periods[first_step + step]].has(berth) { return none }
+  }
+
+  fitting = puzzle.fitting[boat]
+  early = extension(berths[0], periods[..first_step].reversed(), fitting, free)
+  late = extension(berths[berths.size - 1], periods[first_step + berths.size..], fitting, free)
+  early.reversed() + berths + late
 }
 
 // Goes on until no boat can have its berths back, since each that does frees others.

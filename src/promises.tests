@@ -15,7 +15,7 @@ fn berth_on(plan: Plan, index: Size, night: Int) -> Text? {
 fn is_changed(replan: Replan, plan: Plan, index: Size) -> Bool {
   booking = replan.bookings_left()[index]
   for night in replan.first_night(booking)..booking.nights.end {
-    berth = berth_on(plan, index, night) else break
+    berth = berth_on(plan, index, night) else continue
     if replan.is_promised(booking, night) and replan.previous_berth(booking, night) != berth {
       return true
     }
@@ -33,7 +33,9 @@ fn last_berth(replan: Replan, booking: Booking) -> Text? {
 fn moves_if_given_back(replan: Replan, plan: Plan, index: Size) -> Int? {
   booking = replan.bookings_left()[index]
   var reached: List<(Text?, Int)> = [(last_berth(replan, booking), 0)]
-  for night in replan.first_night(booking)..plan.outcomes[index].leaving_day(booking) {
+  for night in replan.first_night(booking)..booking.nights.end {
+    if berth_on(plan, index, night) is none { continue }
+
     var next = List<(Text?, Int)>()
     for berth in plan.marina.berths {
       is_taken = any other in 0..plan.outcomes.size {
@@ -114,10 +116,12 @@ test "whoever asks for more nights, at either end, nobody loses one that they ha
 // Tries every arrangement for the nights that the plan grants. Returns the fewest moves, and the
 // fewest changed bookings with that many.
 fn best_score(replan: Replan, plan: Plan) -> (Int, Int) {
-  var granted = List<Booking>(), last_berths = List<Text?>()
+  var placed = List<Booking>(), granted = List<Booking>(), last_berths = List<Text?>()
   for index, booking in replan.bookings_left() {
-    leaves = plan.outcomes[index].stays().last()?.nights.end else continue
-    granted.push(Booking { ..booking, nights: nights(replan.first_night(booking), leaves) })
+    stays = plan.outcomes[index].stays()
+    leaves = stays.last()?.nights.end else continue
+    placed.push(booking)
+    granted.push(Booking { ..booking, nights: nights(stays[0].nights.start, leaves) })
     last_berths.push(last_berth(replan, booking))
   }
 
@@ -126,7 +130,7 @@ fn best_score(replan: Replan, plan: Plan) -> (Int, Int) {
   reached[(last_berths, granted.map(_ => false))] = (0, 0)
   for night in replan.today..=last_night {
     var next = Map<(List<Text?>, List<Bool>), (Int, Int)>()
-    promised = granted.map(booking => if replan.is_promised(booking, night) {
+    promised = placed.map(booking => if replan.is_promised(booking, night) {
       replan.previous_berth(booking, night)
     } else {
       none

@@ -14,13 +14,17 @@ pub data Puzzle {
   fitting: List<BitSet>,  // for each boat, the berths that it fits
   // For each boat, where it lay just before period 0, if it's in port. That berth may be gone.
   last_berths: List<Size?>,
-  // For each boat, its promised berths, which are for the first periods of its stay. It's empty if
-  // the boat couldn't have them all even if it were alone, since they change whatever is done.
-  promised: List<Route>,
+  promised: List<Promise>,  // for each boat
 }
 
 // Where a boat lies in each period of its stay.
 pub type Route = List<Size>
+
+// A boat's promised berths, for the periods of its stay from `first_step` on. There are none if it
+// couldn't have them all even if it were alone, since they change whatever is done.
+pub data Promise { first_step: Size = 0, berths: Route = [] }
+
+pub fn Promise.berth_at(self, step: Int) -> Size? { @berths.get(step - @first_step) }
 
 // `starts` has where each boat lay before its route begins, if anywhere.
 pub fn count_moves_from(starts: [Size?], routes: [Route]) -> Int {
@@ -36,7 +40,8 @@ pub fn count_moves_from(starts: [Size?], routes: [Route]) -> Int {
 pub fn Puzzle.count_moves(self, routes: [Route]) -> Int { count_moves_from(@last_berths, routes) }
 
 pub fn Puzzle.is_changed(self, boat: Size, route: Route) -> Bool {
-  route[..@promised[boat].size] != @promised[boat][..]
+  Promise { first_step, berths } = @promised[boat]
+  route[first_step..first_step + berths.size] != berths[..]
 }
 
 // What makes some routes better than others: fewer moves, and then fewer boats with changed berths.
@@ -56,20 +61,22 @@ pub fn Progress.is_finished(self, puzzle: Puzzle) -> Bool {
 // The nights that were granted to the booking at a position.
 pub data Grant { booking: Size, nights: Nights }
 
-fn promised_berths(booking: Booking, span: Span, marina: Marina, timeline: Timeline) -> Route {
-  var route = Route()
-  for period in span.start..span.end {
+fn promise_to(booking: Booking, span: Span, marina: Marina, timeline: Timeline) -> Promise {
+  promised = timeline.span(booking.promised else return Promise {})
+  var berths = Route()
+  for period in promised.start..min(promised.end, span.end) {
     nights = timeline.nights(period)
-    if booking.step_on(nights.start) is :unpromised { break }
-
     position =
       berth_during(booking.previous, nights.start) else panic("a promised night has a berth")
-    berth = marina.berths.get(position) else return []
-    if not booking.dimensions.fits_in(berth.limits) or not berth.is_open(nights) { return [] }
-    route.push(position)
+    berth = marina.berths.get(position) else return Promise {}
+    if not booking.dimensions.fits_in(berth.limits) or not berth.is_open(nights) {
+      return Promise {}
+    }
+
+    berths.push(position)
   }
 
-  route
+  Promise { first_step: promised.start - span.start, berths }
 }
 
 // Splits the accepted bookings at each morning that no visitor stays through. What happens on one
@@ -104,7 +111,7 @@ pub fn split(marina: Marina, timeline: Timeline, accepted: [Grant]) -> List<Puzz
     puzzle.spans.push(Span { start: span.start - offset, end: span.end - offset })
     puzzle.fitting.push(fitting_berths(marina.berths, booking))
     puzzle.last_berths.push(booking.last_berth)
-    puzzle.promised.push(promised_berths(booking, span, marina, timeline))
+    puzzle.promised.push(promise_to(booking, span, marina, timeline))
   }
 
   puzzles
@@ -134,7 +141,7 @@ pub fn Puzzle.first_routes(self) -> List<Route> {
     var seating = Seating(@berth_count, @open[period]), waiting = List<Size>()
     var unpromised = List<Size>()
     for boat in boats {
-      if not seating.offer(boat, @promised[boat].get(routes[boat].size), @fitting) {
+      if not seating.offer(boat, @promised[boat].berth_at(routes[boat].size), @fitting) {
         unpromised.push(boat)
       }
     }
@@ -146,6 +153,10 @@ pub fn Puzzle.first_routes(self) -> List<Route> {
     }
 
     for boat in waiting {
+      // A boat that's early tries the berth that it's going to have.
+      is_early = routes[boat].size < @promised[boat].first_step
+      if is_early and seating.offer(boat, @promised[boat].berths.first(), @fitting) { continue }
+
       seating.apply(seating.make_room(boat, @fitting) else panic("an accepted booking has room"))
     }
 

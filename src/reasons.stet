@@ -37,11 +37,11 @@ spec fn is_closed(nights: Nights, booking: Booking, berths: [Berth]) -> Bool {
 }
 
 pub spec fn is_new(booking: Booking) -> Bool {
-  booking.promised_count == 0 and booking.last_berth is none
+  booking.promised is none and booking.last_berth is none
 }
 
 pub spec fn is_promised(booking: Booking, night: Int) -> Bool {
-  night < booking.nights.start + booking.promised_count
+  booking.promised is some(promised) and promised.start <= night < promised.end
 }
 
 // Promised nights of boats in port come first, then other promised nights, and then the rest.
@@ -62,7 +62,7 @@ pub spec fn wants_berth(boat: Int, index: Int, night: Int, draft: Draft) -> Bool
   boat == index
     or (comes_before(boat, index, night, draft.marina)
       and draft.outcomes.get(boat) is some(outcome)
-      and booking.nights.start <= night < outcome.leaving_day(booking))
+      and outcome.arrival_day(booking) <= night < outcome.leaving_day(booking))
 }
 
 // For one night, `berth_of` gives a berth each to the booking at `index` and all placed before it.
@@ -91,16 +91,12 @@ spec fn is_full(nights: Nights, index: Int, draft: Draft) -> Bool {
   every night in nights.start..nights.end { is_full_on(night, index, draft) }
 }
 
-// A booking that isn't new stays until its first night without room, so that one has to be named.
-pub spec fn explains_leaving(closed: [Nights], full: [Nights], index: Int, draft: Draft) -> Bool {
-  booking = draft.marina.bookings.get(index) else return false
-  outcome = draft.outcomes.get(index) else return false
-  is_new(booking)
-    or (any nights in closed { nights.start == outcome.leaving_day(booking) })
-    or any nights in full { nights.start == outcome.leaving_day(booking) }
+spec fn names(list: [Nights], night: Int) -> Bool {
+  any nights in list { nights.start <= night < nights.end }
 }
 
-pub spec fn is_true(refusal: Refusal, index: Int, draft: Draft) -> Bool {
+// A booking that isn't new is stopped by one `night` without room, so that has to be named.
+pub spec fn is_true(refusal: Refusal, night: Int, index: Int, draft: Draft) -> Bool {
   booking = draft.marina.bookings.get(index) else return false
   fits_any = any berth in draft.marina.berths { fits(booking, berth) }
   match refusal {
@@ -108,9 +104,23 @@ pub spec fn is_true(refusal: Refusal, index: Int, draft: Draft) -> Bool {
     :too_big => not fits_any
     :no_room(closed, full) => fits_any
       and closed.size + full.size > 0
-      and explains_leaving(closed, full, index, draft)
+      and (is_new(booking) or names(closed, night) or names(full, night))
       and (every nights in closed { is_closed(nights, booking, draft.marina.berths) })
       and every nights in full { is_full(nights, index, draft) }
+  }
+}
+
+pub spec fn is_explained(index: Int, draft: Draft) -> Bool {
+  booking = draft.marina.bookings.get(index) else return false
+  outcome = draft.outcomes.get(index) else return false
+  is_arrival_explained = match outcome.refusal_before() {
+    some(refusal) => is_true(refusal, outcome.arrival_day(booking) - 1, index, draft)
+    none => true
+  }
+
+  is_arrival_explained and match outcome.refusal_after() {
+    some(refusal) => is_true(refusal, outcome.leaving_day(booking), index, draft)
+    none => true
   }
 }
 
@@ -159,6 +169,7 @@ fn check_full(nights: Nights, index: Size, draft: Draft, edit crowds: [Crowd]) -
       crowds.partition_point(crowd => (Int(crowd.step), crowd.nights.end) <= (Int(step), reached))
     period_nights = crowds[period].nights
     if crowds[period].step != step or not period_nights.has(reached) { return false }
+    if reached < booking.anchor() < period_nights.end { return false }
     if not fits_open_berth(period_nights, booking, draft.marina.berths) { return false }
     if not crowds[period].shuts_out(index, draft) { return false }
 
@@ -176,9 +187,15 @@ fn check_full(nights: Nights, index: Size, draft: Draft, edit crowds: [Crowd]) -
   true
 }
 
-fn check_refusal(refusal: Refusal, index: Size, draft: Draft, edit crowds: [Crowd]) -> Bool {
+fn check_refusal(
+  refusal: Refusal,
+  night: Int,
+  index: Size,
+  draft: Draft,
+  edit crowds: [Crowd],
+) -> Bool {
   proved require are_packed(crowds, index, draft)
-  claim if result { is_true(refusal, index, draft) }
+  claim if result { is_true(refusal, night, index, draft) }
   claim if result { are_packed(crowds, index, draft) }
 
   booking = draft.marina.bookings[index]
@@ -188,9 +205,7 @@ fn check_refusal(refusal: Refusal, index: Size, draft: Draft, edit crowds: [Crow
   :no_room(closed, full) = refusal else return not fits_any
   if not fits_any or (closed.is_empty() and full.is_empty()) { return false }
 
-  leaves = draft.outcomes[index].leaving_day(booking)
-  is_named =
-    closed.any(nights => nights.start == leaves) or full.any(nights => nights.start == leaves)
+  is_named = closed.any(nights => nights.has(night)) or full.any(nights => nights.has(night))
   if not booking.is_new() and not is_named { return false }
   if not closed.all(nights => check_closed(nights, booking, draft.marina.berths)) { return false }
   for nights in full {
@@ -202,15 +217,21 @@ fn check_refusal(refusal: Refusal, index: Size, draft: Draft, edit crowds: [Crow
 
 pub fn are_true(draft: Draft) -> Bool {
   claim if result {
-    every index, outcome in draft.outcomes {
-      if outcome.refusal() is some(refusal) { is_true(refusal, index, draft) }
-    }
+    every index in 0..draft.outcomes.size { is_explained(index, draft) }
   }
 
   var crowds = crowds_of(draft)
   for index, outcome in draft.outcomes {
-    refusal = outcome.refusal() else continue
-    if not check_refusal(refusal, index, draft, edit crowds) { return false }
+    booking = draft.marina.bookings[index]
+    if outcome.refusal_before() is some(refusal) {
+      night = outcome.arrival_day(booking) - 1
+      if not check_refusal(refusal, night, index, draft, edit crowds) { return false }
+    }
+
+    if outcome.refusal_after() is some(refusal) {
+      night = outcome.leaving_day(booking)
+      if not check_refusal(refusal, night, index, draft, edit crowds) { return false }
+    }
   }
 
   true

@@ -1,7 +1,7 @@
 import random
 import ./examples {
-  booking, dimensions, held_berth, in_port, last_night, nights, promised, small_marina,
-  visitor_berth,
+  booking, dimensions, held_berth, in_port, last_night, nights, promised, promised_only,
+  small_marina, visitor_berth,
 }
 import ./marina { Measure, Stay }
 import ./model
@@ -76,9 +76,18 @@ test "a promised night can't be lost to the extension of an earlier booking" {
   first = in_port(promised(booking(dimensions(15), 0, 4), 2), 0)
   second = promised(booking(dimensions(15), 2, 4), 2)
   cut_short: Outcome =
-    :cut_short([Stay { berth: 0, nights: nights(0, 2) }], :no_room([], [nights(2, 3)]))
+    :cut_short([Stay { berth: 0, nights: nights(0, 2) }], none, :no_room([], [nights(2, 3)]))
   expect passes([first, second], [cut_short, placed(0, 2, 4)])
   expect not passes([first, second], [placed(0, 0, 4), full(2, 4)])
+}
+
+test "an early night is an extension, and the promised nights after it aren't" {
+  early = promised_only(booking(dimensions(15), 0, 4), 2, 4)
+  (before, during) = (booking(dimensions(15), 0, 2), booking(dimensions(15), 2, 4))
+  expect passes([during, early], [full(2, 4), placed(0, 0, 4)])
+  expect passes([early, before], [placed(0, 0, 4), full(0, 2)])
+  expect not passes([before, early], [full(0, 2), placed(0, 0, 4)])
+  expect not passes([during, early], [placed(0, 2, 4), full(2, 4)])
 }
 
 test "a booking can't be turned away if moving a boat would make room" {
@@ -154,5 +163,5 @@ test "passes a reason just when the model agrees with it" (seed: u32) {
 
 fn passes_afresh(refusal: Refusal, index: Size, draft: Draft) -> Bool {
   var crowds = crowds_of(draft)
-  check_refusal(refusal, index, draft, edit crowds)
+  check_refusal(refusal, draft.marina.bookings[index].anchor(), index, draft, edit crowds)
 }

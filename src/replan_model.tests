@@ -43,6 +43,7 @@ pub fn usual_replan(seed: u32) -> Replan {
   var before = Marina { ..marina, bookings: marina.bookings.filter(_ => rng.chance(0.7)) }
   for edit booking in before.bookings {
     if booking.nights.count() > 1 and rng.chance(0.2) { booking.nights.end -= 1 }
+    if booking.nights.count() > 1 and rng.chance(0.2) { booking.nights.start += 1 }
   }
 
   rng.shuffle(edit before.berths)
@@ -74,12 +75,24 @@ pub fn Replan.is_in_port(self, booking: Booking) -> Bool {
   booking.nights.start <= @today - 1 and @previous_berth(booking, @today - 1) is not none
 }
 
+// The first night, from today on, that the booking asks for and the previous plan berths it. For a
+// boat in port, only tonight counts.
+fn Replan.first_promised(self, booking: Booking) -> Int? {
+  for night in @first_night(booking)..booking.nights.end {
+    if @previous_berth(booking, night) is not none { return night }
+    if @is_in_port(booking) { break }
+  }
+
+  none
+}
+
 pub fn Replan.is_promised(self, booking: Booking, night: Int) -> Bool {
-  for earlier in @first_night(booking)..=night {
+  first = @first_promised(booking) else return false
+  for earlier in first..=night {
     if @previous_berth(booking, earlier) is none { return false }
   }
 
-  true
+  first <= night
 }
 
 fn Replan.step(self, booking: Booking, night: Int) -> Int {
@@ -97,7 +110,7 @@ pub fn Replan.shares(self) -> List<Share> {
   for step in 1..=3 {
     for index, booking in bookings {
       edit share = shares[index]
-      is_new = not @is_in_port(booking) and not @is_promised(booking, @first_night(booking))
+      is_new = not @is_in_port(booking) and @first_promised(booking) is none
       share.is_overdue = is_new and booking.nights.start < @today
       if share.is_overdue { continue }
 
@@ -110,8 +123,13 @@ pub fn Replan.shares(self) -> List<Share> {
         model.arrangements(@marina.berths, lying[night] + [booking], night).is_empty()
       })
 
+      // Nights are granted backwards and forwards from the first promised one.
+      first = @first_promised(booking) else @first_night(booking)
       for night in asked {
-        if share.short.any(short => is_new or short <= night) { continue }
+        if share.short.any(short => is_new or first <= short <= night or night <= short <= first) {
+          continue
+        }
+
         share.granted.push(night)
         lying[night].push(booking)
       }

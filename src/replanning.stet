@@ -6,19 +6,39 @@ spec fn is_berthed(stays: [Stay], night: Int) -> Bool {
   any stay in stays { stay.nights.start <= night < stay.nights.end }
 }
 
-// How many of the nights are berthed, from the first up to the first that isn't.
-fn count_promised(nights: Nights, previous: [Stay]) -> Size {
-  claim nights.start + result <= nights.end
-  claim every night in nights.start..nights.start + result { is_berthed(previous, night) }
-  claim nights.start + result == nights.end or not is_berthed(previous, nights.start + result)
+// The first of the nights that's berthed.
+fn first_berthed(nights: Nights, previous: [Stay]) -> Night? {
+  claim if result is some(first) { nights.has(first) and is_berthed(previous, first) }
+  claim every night in nights.start..(result else nights.end) { not is_berthed(previous, night) }
 
-  var reached = nights.start
-  while reached < nights.end {
-    stay = previous.first_where(each => each.nights.has(reached)) else break
-    reached = min(stay.nights.end, nights.end)
+  var first = nights.end
+  for stay in previous {
+    if stay.nights.overlaps(nights) { first = min(first, max(stay.nights.start, nights.start)) }
   }
 
-  reached - nights.start
+  if first < nights.end { first } else { none }
+}
+
+// The nights from the first that's berthed, up to the next that isn't.
+fn promised_nights(nights: Nights, previous: [Stay]) -> Nights? {
+  claim every night in nights.start..(result?.start else nights.end) {
+    not is_berthed(previous, night)
+  }
+
+  claim if result is some(promised) {
+    nights.includes(promised)
+      and (every night in promised.start..promised.end { is_berthed(previous, night) })
+      and (promised.end == nights.end or not is_berthed(previous, promised.end))
+  }
+
+  start = try first_berthed(nights, previous)
+  var end = start
+  while end < nights.end {
+    stay = previous.first_where(each => each.nights.has(end)) else break
+    end = min(stay.nights.end, nights.end)
+  }
+
+  Nights { start, end }
 }
 
 // What's left of a booking from today on, given its stays in the previous plan.
@@ -41,12 +61,19 @@ fn carry_on(booking: Booking, previous: [Stay], today: Night) -> Booking? {
     }
   }
 
-  // A night is promised just if the previous plan berths the boat on it, and on all from today up
-  // to it.
+  // Promised nights begin at the first that the previous plan berths, which has to be tonight for a
+  // boat in port. They run for as long as it berths the boat.
   claim if result is some(rest) {
-    every night in rest.nights.start..rest.nights.end {
-      (night < rest.nights.start + rest.promised_count)
-        == every earlier in rest.nights.start..night + 1 { is_berthed(previous, earlier) }
+    match rest.promised {
+      some(promised) => rest.nights.start <= promised.start
+        and promised.end <= rest.nights.end
+        and (rest.last_berth is none or promised.start == today)
+        and (promised.end == rest.nights.end or not is_berthed(previous, promised.end))
+        and every night in rest.nights.start..promised.end {
+          is_berthed(previous, night) == (promised.start <= night)
+        }
+      none if rest.last_berth is not none => not is_berthed(previous, today)
+      none => every night in rest.nights.start..rest.nights.end { not is_berthed(previous, night) }
     }
   }
 
@@ -61,13 +88,15 @@ fn carry_on(booking: Booking, previous: [Stay], today: Night) -> Booking? {
 
   nights = Nights { start: max(booking.nights.start, today), end: booking.nights.end }
   was_due = booking.nights.start < today
+  last_berth = if was_due { berth_during(previous, today - 1) } else { none }
+  promised = promised_nights(nights, previous)
   Booking {
     ..booking,
     nights,
     due_since: if was_due { booking.nights.start } else { none },
-    last_berth: if was_due { berth_during(previous, today - 1) } else { none },
+    last_berth,
     previous: previous.filter(stay => stay.nights.overlaps(nights)),
-    promised_count: count_promised(nights, previous),
+    promised: if last_berth is none or promised?.start == today { promised } else { none },
   }
 }
 

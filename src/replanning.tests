@@ -26,8 +26,16 @@ test "promised nights run through changes of berth, and end at the first gap" {
   expect steps_of(rest_of(11, 13, [stay(0, 0, 99)])) == [:promised, :promised]
 }
 
+test "promised nights may begin after the first, unless the boat is in port" {
+  later = [stay(0, 14, 15), stay(1, 12, 13)]
+  expect steps_of(rest_of(11, 15, later)) == [:unpromised, :promised, :unpromised, :unpromised]
+  expect rest_of(8, 15, later).promised == nights(12, 13)
+  expect rest_of(8, 15, [stay(0, 8, 10), stay(1, 12, 13)]).promised is none
+}
+
 test "a booking with no promised nights is new, unless it's in port" {
-  expect rest_of(11, 14, [stay(0, 12, 14)]).is_new()
+  expect rest_of(11, 14, [stay(0, 10, 11), stay(0, 14, 16)]).is_new()
+  expect not rest_of(11, 14, [stay(0, 12, 14)]).is_new()
   expect not rest_of(8, 14, [stay(0, 8, 10)]).is_new()
   expect not rest_of(11, 14, [stay(0, 11, 12)]).is_new()
 }

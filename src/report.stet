@@ -44,13 +44,14 @@ fn entries_by_date(plan: Plan) -> List<Entry> {
 fn night_row(plan: Plan, entry: Entry, night: Night) -> List<Text> {
   berth = plan.marina.berths[entry.stay.berth]
   booking = plan.marina.bookings[entry.booking]
+  outcome = plan.outcomes[entry.booking]
   var notes = List<Text>()
-  if night == booking.arrival() { notes.push("arrives") }
+  if night == outcome.arrival_day(booking) and booking.last_berth is none { notes.push("arrives") }
   if night == entry.stay.nights.start and entry.moved_from is some(previous) {
     notes.push("MOVES from {plan.marina.berth_name(previous)}")
   }
 
-  if night + 1 == plan.outcomes[entry.booking].leaving_day(booking) { notes.push("last night") }
+  if night + 1 == outcome.leaving_day(booking) { notes.push("last night") }
   if berth.holder is some(holder) { notes.push("lent by {holder.name}") }
 
   var row: List<Text> = [berth.name, booking_title(booking)]
@@ -190,18 +191,26 @@ fn reason_lines(booking: Booking, refusal: Refusal, berths: [Berth]) -> Text {
 fn write_refusals<E>(plan: Plan, add: fn([u8]) fails E) {
   var cut_short = "", not_placed = ""
   for index, outcome in plan.outcomes {
-    refusal = outcome.refusal() else continue
+    if outcome is :placed(_) { continue }
+
     booking = plan.marina.bookings[index]
     title = printf.replace_control_chars(booking_title(booking))
-    (departs, reasons) =
-      (date(booking.nights.end), reason_lines(booking, refusal, plan.marina.berths))
-    if outcome is :cut_short(_, _) {
-      leaves = date(outcome.leaving_day(booking))
-      cut_short.add("  {title} has to leave on {leaves}, not {departs}\n{reasons}")
-    } else {
-      not_placed.add(
-        "  {title}, arriving {date(booking.arrival())} and departing {departs}\n{reasons}"
-      )
+    (arrives, departs) = (date(booking.arrival()), date(booking.nights.end))
+    if outcome is :refused(refusal) {
+      not_placed.add("  {title}, arriving {arrives} and departing {departs}\n")
+      not_placed.add(reason_lines(booking, refusal, plan.marina.berths))
+    }
+
+    if outcome is :cut_short(_, some(refusal), _) {
+      day = date(outcome.arrival_day(booking))
+      cut_short.add("  {title} has to arrive on {day}, not {arrives}\n")
+      cut_short.add(reason_lines(booking, refusal, plan.marina.berths))
+    }
+
+    if outcome is :cut_short(_, _, some(refusal)) {
+      day = date(outcome.leaving_day(booking))
+      cut_short.add("  {title} has to leave on {day}, not {departs}\n")
+      cut_short.add(reason_lines(booking, refusal, plan.marina.berths))
     }
   }
 

@@ -17,8 +17,10 @@ type Tally { astray: List<Int>, changed: Int }
 
 fn Tally.new(puzzle: Puzzle, routes: [Route]) -> Tally {
   var astray = List.filled(routes.size, 0)
-  for boat, promised in puzzle.promised {
-    for step, berth in promised { astray[boat] += Int(routes[boat][step] != berth) }
+  for boat, promise in puzzle.promised {
+    for step, berth in promise.berths {
+      astray[boat] += Int(routes[boat][promise.first_step + step] != berth)
+    }
   }
 
   Tally { changed: astray.count(count => count > 0), astray }
@@ -26,7 +28,7 @@ fn Tally.new(puzzle: Puzzle, routes: [Route]) -> Tally {
 
 inline fn promised_berth(occupant: Occupant, period: Size, puzzle: Puzzle) -> Size? {
   :visitor(boat) = occupant else return none
-  puzzle.promised[boat].get(period - puzzle.spans[boat].start)
+  puzzle.promised[boat].berth_at(period - puzzle.spans[boat].start)
 }
 
 inline fn Tally.shift(edit self, occupant: Occupant, from: Place, to: Size, puzzle: Puzzle) {

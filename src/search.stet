@@ -103,7 +103,8 @@ fn reduce_changes(puzzle: Puzzle, edit progress: Progress, work: Int, edit rng: 
 // Looks for the fewest moves. If berths were promised, it keeps a quarter of the work for changing
 // as few of them as it can.
 pub fn run(puzzles: [Puzzle], work: Work) -> List<Progress> {
-  has_promises = puzzles.any(puzzle => puzzle.promised.any(route => not route.is_empty()))
+  has_promises =
+    puzzles.any(puzzle => puzzle.promised.any(promise => not promise.berths.is_empty()))
   if not has_promises { return reduce_moves(puzzles, work) }
 
   var progress = reduce_moves(puzzles, work - work / 4), rng = random.new(2)

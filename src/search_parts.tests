@@ -6,7 +6,7 @@ import ./timeline { Timeline }
 
 pub fn puzzles_of(marina: Marina) -> List<Puzzle> {
   timeline = Timeline(marina)
-  split(marina, timeline, admission.grants(marina, admission.refusals(marina, timeline)))
+  split(marina, timeline, admission.grants(marina, admission.verdicts(marina, timeline)))
 }
 
 // Each has just the nights that it was granted.
@@ -14,6 +14,7 @@ pub fn bookings_of(puzzle: Puzzle, marina: Marina) -> List<Booking> {
   timeline = Timeline(marina)
   List.filled_by(puzzle.bookings.size, boat => {
     var booking = copy marina.bookings[puzzle.bookings[boat]]
+    booking.nights.start = timeline.nights(puzzle.first_period + puzzle.spans[boat].start).start
     booking.nights.end = timeline.nights(puzzle.first_period + puzzle.spans[boat].end - 1).end
     booking
   })

@@ -57,12 +57,12 @@ def find_moves(places, previous, today):
     return moved_from
 
 
-def night_lines(season, places, moved_from):
+def night_lines(season, places, moved_from, previous, today):
     rows = defaultdict(dict)
     for booking, nights in places.items():
         for night, berth in nights.items():
             notes = []
-            if night == booking.nights[0]:
+            if night - 1 not in nights and not is_in_port(booking, previous, today):
                 notes.append("arrives")
             if before := moved_from.get((booking, night)):
                 notes.append(f"MOVES from {before}")
@@ -101,18 +101,26 @@ def change_lines(season, places, previous, today):
     return [line for _, line in sorted(changes, key=lambda change: change[0])]
 
 
-def refusal_lines(season, granted, reasons):
+def refusal_lines(season, today, granted, reasons):
     """Returns the lines under "Cut short", and those under "Not placed"."""
+
+    def entry(booking, words, nights):
+        return [f"  {title(booking)}{words}", *(f"    {line}" for line in reasons(booking, nights))]
+
     cut_short, not_placed = [], []
-    for booking in filter(reasons.__contains__, season.bookings):
+    for booking in season.bookings:
         arrives, departs = day(booking.nights.start), day(booking.nights.stop)
-        lines = [f"    {reason}" for reason in reasons[booking]]
+        asked = range(max(booking.nights.start, today), booking.nights.stop)
         if booking in granted:
-            leaves = day(granted[booking][-1] + 1)
-            cut_short += [f"  {title(booking)} has to leave on {leaves}, not {departs}", *lines]
-        else:
-            heading = f"  {title(booking)}, arriving {arrives} and departing {departs}"
-            not_placed += [heading, *lines]
+            before, after = granted[booking][0] - 1, granted[booking][-1] + 1
+            if before in asked:
+                words = f" has to arrive on {day(before + 1)}, not {arrives}"
+                cut_short += entry(booking, words, [before])
+            if after in asked:
+                words = f" has to leave on {day(after)}, not {departs}"
+                cut_short += entry(booking, words, [after])
+        elif asked:
+            not_placed += entry(booking, f", arriving {arrives} and departing {departs}", asked)
     return cut_short, not_placed
 
 
@@ -146,10 +154,10 @@ def check(text, season, previous=None, today=None, free=None):
     assert {booking: list(nights) for booking, nights in places.items()} == granted
 
     moved_from = find_moves(places, previous, today)
-    expected = list(night_lines(season, places, moved_from))
+    expected = list(night_lines(season, places, moved_from, previous, today))
     moves = move_lines(season, places, moved_from)
     changes = [] if is_fresh else change_lines(season, places, previous, today)
-    sections = moves, changes, *refusal_lines(season, granted, reasons)
+    sections = moves, changes, *refusal_lines(season, today, granted, reasons)
     for heading, lines in zip(["Moves", "Changes", "Cut short", "Not placed"], sections):
         if lines:
             expected += [heading, *lines, ""]

@@ -1,4 +1,5 @@
 """Works out who should be refused, and why, one night at a time and without looking at any plan."""
+import bisect
 import functools
 import itertools
 from collections import defaultdict
@@ -66,14 +67,19 @@ def is_in_port(booking, previous, today):
 
 
 def requests(season, previous, today):
-    """Returns (booking, nights, is_new) for each part of a booking, in the order that room goes."""
+    """Returns (booking, nights, first) for each part of a booking, in the order that room goes.
+
+    Nights are granted backwards and forwards from `first`, which is None for a new booking.
+    """
     steps = [], [], []
     for booking in season.bookings:
+        berthed, in_port = previous[booking.reference], is_in_port(booking, previous, today)
         nights = [night for night in booking.nights if night >= today]
-        promised = list(itertools.takewhile(previous[booking.reference].__contains__, nights))
-        in_port = is_in_port(booking, previous, today)
-        steps[0 if in_port else 1].append((booking, promised, False))
-        steps[2].append((booking, nights[len(promised) :], not promised and not in_port))
+        first = today if in_port else next(filter(berthed.__contains__, nights), None)
+        onwards = [] if first is None else range(first, booking.nights.stop)
+        promised = list(itertools.takewhile(berthed.__contains__, onwards))
+        steps[0 if in_port else 1].append((booking, promised, first))
+        steps[2].append((booking, [night for night in nights if night not in promised], first))
     return [request for step in steps for request in step if request[1]]
 
 
@@ -89,28 +95,32 @@ def room_reasons(closed, full):
 
 
 def serve(season, previous, today):
-    """Returns the nights that each booking gets, and the reasons for each that doesn't get all."""
+    """Returns the nights that each booking gets, and a function that says why not others."""
     fitting = functools.cache(lambda size: bits(fits(size, berth) for berth in season.berths))
     open_on = functools.cache(lambda night: bits(is_open(berth, night) for berth in season.berths))
-    nights, granted, short, reasons = defaultdict(Night), defaultdict(list), defaultdict(list), {}
-    for booking, asked, is_new in requests(season, previous, today):
-        if is_new and booking.nights.start < today:
-            reasons[booking] = ["It was due before today, and had no berth last night."]
-            continue
-        if not fitting(booking.size):
-            reasons[booking] = size_reasons(booking.size, season.berths)
+    nights, granted, short = defaultdict(Night), defaultdict(list), defaultdict(list)
+    overdue = set()
+    for booking, asked, first in requests(season, previous, today):
+        if first is None and booking.nights.start < today:
+            overdue.add(booking)
             continue
 
         usable = {night: fitting(booking.size) & open_on(night) for night in asked}
         shifts = {night: nights[night].shifts_for(usable[night]) for night in asked}
         short[booking] += [night for night in asked if not shifts[night]]
         for night in asked:
-            if not short[booking] or (not is_new and night < short[booking][0]):
+            needed = asked if first is None else range(min(first, night), max(first, night) + 1)
+            if not any(each in needed for each in short[booking]):
                 nights[night].apply(shifts[night])
-                granted[booking].append(night)
+                bisect.insort(granted[booking], night)
 
-        if named := short[booking][:1] if booking in granted else short[booking]:
-            closed = [night for night in named if not fitting(booking.size) & open_on(night)]
-            reasons[booking] = room_reasons(closed, [n for n in named if n not in closed])
+    def reasons(booking, wanted):
+        if booking in overdue:
+            return ["It was due before today, and had no berth last night."]
+        if not fitting(booking.size):
+            return size_reasons(booking.size, season.berths)
+        named = [night for night in wanted if night in short[booking]]
+        closed = [night for night in named if not fitting(booking.size) & open_on(night)]
+        return room_reasons(closed, [night for night in named if night not in closed])
 
     return granted, reasons

@@ -58,7 +58,7 @@ def upset(season, rng):
     """A berth goes, some holders come back early, and some bookings change or are canceled."""
 
     def shift(booking):
-        start = booking.nights.start + rng.choice([-1, 0, 0, 1])
+        start = booking.nights.start + rng.choice([-4, -1, 0, 0, 1])
         end = max(start + 1, booking.nights.stop + rng.randint(-2, 5))
         return booking._replace(nights=range(start, end))
 
@@ -84,6 +84,7 @@ for seed in range(12):
         texts += plan_again(season, today, effort=seed % 2, free=free)[0]
 for words in ["Cut short", "due before today", "now not placed", "was not placed", "aren't away"]:
     assert words in texts, words
+assert "has to arrive on" in texts and "has to leave on" in texts
 
 # A few more bookings leave nearly everyone where they were, and no news changes nothing.
 season = make_season(60, 90, seed=9)

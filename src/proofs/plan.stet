@@ -19,11 +19,17 @@ proof fn moves_so_far(stays: [Stay], first_night: Int, index: Int) {
 }
 
 proof fn moves_between_stays(outcome: Outcome, booking: Booking) {
-  require is_itinerary(outcome.stays(), booking.nights.start)
+  require is_itinerary(outcome.stays(), outcome.arrival_day(booking))
+  require if booking.last_berth is not none and outcome.stays().size > 0 {
+    outcome.arrival_day(booking) == booking.nights.start
+  }
+
   claim nights_with_a_move(outcome, booking) == count_moves(outcome.stays(), booking)
 
   stays = outcome.stays()
-  if stays.size > 0 { moves_so_far(stays, booking.nights.start, stays.size - 1) }
+  if stays.size > 0 {
+    moves_so_far(stays, outcome.arrival_day(booking), stays.size - 1)
+  }
 }
 
 // The berth that a booking has on a night, or 0 if it has none.
@@ -35,10 +41,11 @@ spec fn berth_at(outcome: Outcome, night: Int) -> Size {
 
 proof fn berthed_until_leaving(outcome: Outcome, booking: Booking, night: Int) {
   require houses(outcome, booking)
-  claim has_berth(outcome, night) == (booking.nights.start <= night < outcome.leaving_day(booking))
+  claim has_berth(outcome, night)
+    == (outcome.arrival_day(booking) <= night < outcome.leaving_day(booking))
 
   prove outcome.stays().count(stay => stay.nights.start <= night < stay.nights.end)
-    == if booking.nights.start <= night < outcome.leaving_day(booking) { 1 } else { 0 }
+    == if outcome.arrival_day(booking) <= night < outcome.leaving_day(booking) { 1 } else { 0 }
 }
 
 proof fn lies_somewhere(outcomes: [Outcome], marina: Marina, boat: Int, night: Int) {
@@ -64,7 +71,7 @@ spec fn spares_earlier(night: Int, index: Int, plan: Plan, rival: [Outcome]) -> 
 // spare the earlier bookings.
 proof fn rival_disproves(refusal: Refusal, index: Size, plan: Plan, rival: [Outcome]) {
   require is_workable(rival, plan.marina), index < rival.size, rival[index] is :placed(_)
-  require reasons.is_true(refusal, index, Draft { marina: plan.marina, outcomes: plan.outcomes })
+  require plan.outcomes[index] == :refused(refusal)
   claim refusal is :overdue
     or (refusal is :no_room(_, full)
       and full.size > 0
