@@ -76,9 +76,19 @@ arrive on" or "has to leave on" or both, or under "Not placed" if that first nig
 boat that isn't in port has its first planned night marked "arrives". "Changes" gives the first
 night on which each booking's berth, or lack of one, differs from the previous plan.
 
-The fewest moves still come first, so saving one move can change many promised berths. A quarter of
-the effort then goes on changing as few bookings as it can. Carrying on a fifth of the way through
-made-up seasons, at the default effort:
+It first tries to mend the previous plan, by giving other berths to just the boats that are in the
+way, and those in their way in turn. In a full marina of 500 berths, 40 extensions then change 40 of
+10,293 bookings, with no moves. If moves remain, it also searches as it does for a fresh plan, with
+the last quarter of the effort spent on changing as few bookings as it can, and takes the better
+plan. Mending can add up to a quarter to the time.
+
+**The fewest moves still come first, and a search that's cut short can cost promised berths.** It
+takes a plan with one move fewer however many berths that changes, and may have no time to win them
+back. In a large, full marina that can be half of all the bookings, where a few would have done, and
+a higher `--effort` can change more of them as well as fewer. The warning is only about moves, so a
+plan without one may still change more berths than it needs to. Look at "Changes" before you save.
+
+Carrying on a fifth of the way through made-up seasons, at the default effort:
 
 | Berths | Nights | Bookings added | Time | Moves | Bookings given other berths |
 |-:|-:|-:|-:|-|-|
@@ -168,6 +178,8 @@ The code that feeds those two is only tested. It finds each booking's rows by na
 - That a previous plan that's still safe is kept unless one with fewer moves is found, and that no
   booking is changed that could simply have its berths back. On 3,000 small marinas, as few are
   changed as by a model that tries everything. On large ones it may be more than is needed.
+- That requests in a full marina cause no needless move, and change at most five bookings each.
+  test/full_seasons.py builds seasons of up to 500 berths in which each takes one to three changes.
 - That what's saved from today on is the plan that's printed, and that a failed run, a crash or a
   failing disk leaves no half-written plan.
 - That `--free` changes nothing else that's printed or saved, and refuses a date before `--today`.

@@ -132,16 +132,15 @@ pub fn Puzzle.boats_by_period(self) -> List<List<Size>> {
   boats
 }
 
-// A first answer, with no looking ahead: a boat goes to its promised berth, or else stays put until
-// its berth's holder returns or another boat needs the berth. So if the previous plan is still safe
-// and covers the same nights, this is it.
-pub fn Puzzle.first_routes(self) -> List<Route> {
+// An answer with no looking ahead: a boat goes to the berth that's wanted for it, or else stays put
+// until its berth's holder returns or another boat needs the berth.
+pub fn Puzzle.routes_near(self, wanted: [Promise]) -> List<Route> {
   var routes = List.filled(@spans.size, Route())
   for period, boats in @boats_by_period() {
     var seating = Seating(@berth_count, @open[period]), waiting = List<Size>()
     var unpromised = List<Size>()
     for boat in boats {
-      if not seating.offer(boat, @promised[boat].berth_at(routes[boat].size), @fitting) {
+      if not seating.offer(boat, wanted[boat].berth_at(routes[boat].size), @fitting) {
         unpromised.push(boat)
       }
     }
@@ -154,8 +153,8 @@ pub fn Puzzle.first_routes(self) -> List<Route> {
 
     for boat in waiting {
       // A boat that's early tries the berth that it's going to have.
-      is_early = routes[boat].size < @promised[boat].first_step
-      if is_early and seating.offer(boat, @promised[boat].berths.first(), @fitting) { continue }
+      is_early = routes[boat].size < wanted[boat].first_step
+      if is_early and seating.offer(boat, wanted[boat].berths.first(), @fitting) { continue }
 
       seating.apply(seating.make_room(boat, @fitting) else panic("an accepted booking has room"))
     }
@@ -167,3 +166,6 @@ pub fn Puzzle.first_routes(self) -> List<Route> {
 
   routes
 }
+
+// If the previous plan is still safe and covers the same nights, this is it.
+pub fn Puzzle.first_routes(self) -> List<Route> { @routes_near(@promised) }

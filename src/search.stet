@@ -6,9 +6,10 @@
 import random
 import ./annealing { anneal, restore }
 import ./branching
+import ./mending
 import ./pools { Pools }
 import ./promises
-import ./puzzle { Progress, Puzzle }
+import ./puzzle { Progress, Puzzle, Route }
 import ./relaxation { Relaxation, work_per_pass }
 
 pub const work_per_second = 1_000_000_000
@@ -24,6 +25,9 @@ const round_growth = 4
 // The same for winning back promised berths, which stops after so many rounds that win none.
 const first_restoring_work = 20_000
 const most_idle_rounds = 2
+
+// The most work for mending the previous plan, and then again for tidying it, in the same unit.
+const most_mending_work = 20_000
 
 // With fewer passes than this the prices don't settle, and the work is better spent on annealing.
 const fewest_passes = 200
@@ -58,8 +62,8 @@ fn advance(puzzle: Puzzle, edit progress: Progress, work: Int, edit rng: random.
 }
 
 // Returns the progress on each puzzle, once they're all finished or `work` is used up.
-fn reduce_moves(puzzles: [Puzzle], work: Work) -> List<Progress> {
-  var progress = puzzles.map(puzzle => Progress { routes: puzzle.first_routes(), moves_needed: 0 })
+fn reduce_moves(puzzles: [Puzzle], starts: [List<Route>], work: Work) -> List<Progress> {
+  var progress = starts.map(routes => Progress { routes, moves_needed: 0 })
   var rng = random.new(1), work_left: Int = work, rate = first_round_work
   loop {
     var unfinished = List<Size>()
@@ -96,21 +100,46 @@ fn reduce_changes(puzzle: Puzzle, edit progress: Progress, work: Int, edit rng: 
     work_left -= round
     round *= round_growth
   }
+}
 
-  promises.give_back(puzzle, edit progress.routes)
+// Returns the previous plan as it's mended, or the first routes if they're as good.
+fn mended_routes(puzzle: Puzzle, first: [Route], work: Int) -> List<Route> {
+  if puzzle.count_moves(first) == 0 { return first }
+
+  routes = mending.mend(puzzle, work)
+  if puzzle.score(first) <= puzzle.score(routes) { return first }
+  if puzzle.count_moves(routes) == 0 { return routes }
+
+  // The boats that it couldn't place were fitted in carelessly.
+  var rng = random.new(3)
+  restore(puzzle, routes, 0, work, edit rng)
 }
 
 // Looks for the fewest moves. If berths were promised, it keeps a quarter of the work for changing
-// as few of them as it can.
+// as few of them as it can, and first spends up to a quarter more on mending the previous plan.
 pub fn run(puzzles: [Puzzle], work: Work) -> List<Progress> {
+  var starts = puzzles.map(puzzle => puzzle.first_routes())
   has_promises =
     puzzles.any(puzzle => puzzle.promised.any(promise => not promise.berths.is_empty()))
-  if not has_promises { return reduce_moves(puzzles, work) }
+  if not has_promises { return reduce_moves(puzzles, starts, work) }
 
-  var progress = reduce_moves(puzzles, work - work / 4), rng = random.new(2)
   rate = work / 4 / puzzles.sum(puzzle => puzzle.size())
+  var mended = List<List<Route>>()
   for index, puzzle in puzzles {
-    reduce_changes(puzzle, edit progress[index], rate * puzzle.size(), edit rng)
+    routes = mended_routes(puzzle, starts[index], min(rate / 2, most_mending_work) * puzzle.size())
+
+    // With moves, it's only a rival. As a start, it would shut out annealed routes that have a few
+    // more moves at first, but end up with fewer.
+    if puzzle.count_moves(routes) == 0 { starts[index] = routes }
+    mended.push(routes)
+  }
+
+  var progress = reduce_moves(puzzles, starts, work - work / 4), rng = random.new(2)
+  for index, puzzle in puzzles {
+    edit best = progress[index]
+    reduce_changes(puzzle, edit best, rate * puzzle.size(), edit rng)
+    if puzzle.score(mended[index]) < puzzle.score(best.routes) { best.routes = mended[index] }
+    promises.give_back(puzzle, edit best.routes)
   }
 
   progress

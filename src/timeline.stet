@@ -9,6 +9,8 @@ pub type Timeline { cuts: List<Night> }
 // The periods from `start` up to `end`, by number.
 pub data Span { start: Size, end: Size } where start < end
 
+pub fn Span.size(self) -> Size { @end - @start }
+
 pub fn Timeline.new(marina: Marina) -> Timeline {
   var cuts = List<Night>()
   for booking in marina.bookings {
