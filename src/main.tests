@@ -1097,3 +1097,16 @@ test "a boat that was due before today may come early, but not if its promise ha
       """
   })
 }
+
+const refusal_to_replace = "berth-planner: plan already has something in it. Give --previous and "
+  + "--today to carry on from it, or remove the file to start afresh\n"
+
+test "forgetting --previous doesn't overwrite the season" with scenarios {
+  with_tool(() => {
+    rows = "booking,berth,from,to\n1,V1,2027-07-01,2027-07-02\n"
+    write_file("plan", rows)
+    expect run_command("berths bookings --save plan")
+      == CommandResult { exit_code: 2, stderr: refusal_to_replace }
+    expect scenarios.read_file("plan") == rows
+  })
+}
