@@ -1,4 +1,5 @@
 // These tests run the real main on a simulated machine.
+import sim
 import server/scenarios {
   CommandResult, check_all_or_nothing, run_command, start_command, write_file,
 }
@@ -1108,5 +1109,43 @@ test "forgetting --previous doesn't overwrite the season" with scenarios {
     expect run_command("berths bookings --save plan")
       == CommandResult { exit_code: 2, stderr: refusal_to_replace }
     expect scenarios.read_file("plan") == rows
+  })
+}
+
+test "without --previous, only an empty file is saved over" (contents: List<u8>) with scenarios {
+  with_tool(() => {
+    write_file("plan", contents)
+    run = run_command("berths bookings --save plan {each("", "--free 2027-07-02", "--effort 0")}")
+    if contents.is_empty() {
+      _ = printed("berths bookings --save new")
+      expect run.exit_code == 0 and scenarios.read_file("plan") == scenarios.read_file("new")
+    } else {
+      expect run == CommandResult { exit_code: 2, stderr: refusal_to_replace }
+      expect scenarios.read_file_bytes("plan") == contents
+    }
+  })
+}
+
+test "of two runs at once without --previous, just one saves its plan" with scenarios {
+  with_tool(() => {
+    _ = printed("berths bookings --save first")
+    _ = printed("berths bookings --absences absences --save second")
+    if each(false, true) { write_file("plan", "") }
+
+    operation = each(1..=60)
+    (first, paused) = sim.pause_at_file_operation(
+      operation,
+      1m,
+      () => run_command("berths bookings --save plan"),
+      _ => run_command("berths bookings --absences absences --save plan"),
+    )
+
+    // So no operation was left out.
+    if operation == 60 { expect paused is none }
+
+    second = paused else return
+    expect (first.exit_code, second.exit_code) is (0, 2) | (2, 0)
+    winner = if first.exit_code == 0 { "first" } else { "second" }
+    expect scenarios.read_file("plan") == scenarios.read_file(winner)
   })
 }
