@@ -23,7 +23,8 @@ None.
 10. No booking's promised berths are changed if it could simply have them back without more moves.
     A previous plan that's still safe and covers the same nights is kept, unless one with fewer
     moves is found.
-11. A run that fails leaves the `--save` file as it was.
+11. A run that fails leaves the `--save` file as it was, and a run without `--previous` never
+    replaces a saved plan.
 12. A berth that `--free` lists has no visitor in the plan from that night until its "leave by" day,
     or ever after if it has no limit.
 13. Rule 3 holds for a passing boat too. A holder's berth is listed only on a night when they're
@@ -43,6 +44,8 @@ None.
 - The warning about a search that was cut short also goes to standard error, unless the plan is
   going to a terminal.
 - `--save` is refused, with exit code 2, if it names the berths, bookings or absences file.
+- Without `--previous`, any byte in the `--save` file counts as something, even a row of headings.
+  If it's only filled while the plan is being printed, it's still kept, and the exit code is 2.
 - Nothing is saved unless the whole plan was printed, so `| head` can stop a save.
 - A new booking that was due before today is given that reason alone, even if it fits no berth.
 - "Cut short" is in the order of the bookings file, with a boat's "has to arrive on" just before its

@@ -55,10 +55,13 @@ and effort give the same plan, and the seconds are rough. On made-up seasons, at
     tmp/main berths.csv bookings.csv --save plan.csv
     tmp/main berths.csv bookings.csv --previous plan.csv --today 2027-07-03 --save plan.csv
 
-`--save` also writes the plan as CSV, and a run that fails leaves that file as it was. `--previous`
-and `--today` carry on from such a file. You may edit it, and it may break the rules or name
-bookings and berths that are gone. Only the nights from today on are planned, printed and counted,
-and saving copies the earlier ones from the previous plan.
+`--save` also writes the plan as CSV, and a run that fails leaves that file as it was. Without
+`--previous`, a file that already has something in it is refused, with exit code 2 and no plan. To
+start afresh, remove it.
+
+`--previous` and `--today` carry on from such a file. You may edit it, and it may break the rules or
+name bookings and berths that are gone. Only the nights from today on are planned, printed and
+counted, and saving copies the earlier ones from the previous plan.
 
 - A boat is *in port* if its booking includes last night and the previous plan berthed it then.
   Another berth tonight is a move.
@@ -182,6 +185,8 @@ The code that feeds those two is only tested. It finds each booking's rows by na
   test/full_seasons.py builds seasons of up to 500 berths in which each takes one to three changes.
 - That what's saved from today on is the plan that's printed, and that a failed run, a crash or a
   failing disk leaves no half-written plan.
+- That a run without `--previous` never replaces a saved plan, even one that another such run saves
+  at the same time.
 - That `--free` changes nothing else that's printed or saved, and refuses a date before `--today`.
 - Reading the files and printing the plan. test/seasons.py checks every line that's printed for
   whole seasons, of up to 500 berths or three years. It works out the notes, the moves, the refusals

@@ -64,20 +64,64 @@ fn would_save_over_input(options: Options) -> Bool {
   })
 }
 
+// Here too, a path that can't be looked at is left to fail when it's saved.
+fn has_contents(file: cli.File) -> Bool {
+  (io.stat(file.path()) catch _ { none }) is some(stat) and stat.kind is :file and stat.size > 0
+}
+
 data LostOutput { cause: io.Error }
+data AlreadySaved {}
+data Rehearsed {}
 
 // The plan is printed in the middle of the save. So nothing is printed if the file can't be begun,
 // and the file is only replaced once all of the plan is out.
-fn print_and_save(answer: Answer, free_on: Night?, previous: [Spell], file: cli.File) -> u8 {
+fn save_over(file: cli.File, text: Str, print_plan: fn() fails LostOutput) {
   io.save_with(file.path(), add => {
-    add(spells.csv_text(spells.to_save(answer.plan, previous)))
+    add(text)
+    print_plan()
+  })
+}
 
-    // With a closed pipe, `with_stdout` would end the program and leave the unfinished file behind.
-    report.write(answer, free_on, bytes => io.write_stdout(bytes)) catch e {
-      fail LostOutput { cause: e }
+// The same, but only if the file is missing or empty. Another run may save a plan at any moment, so
+// the last look and the save are one update. That can't print, so a save is rehearsed beforehand.
+fn save_afresh(file: cli.File, text: Str, print_plan: fn() fails LostOutput) {
+  if has_contents(file) { fail AlreadySaved {} }
+
+  // A device, such as /dev/null, holds no plan and can't be updated.
+  if io.stat(file.path()) is some(stat) and stat.kind is not :file {
+    return save_over(file, text, print_plan)
+  }
+
+  // The file is busy during another run's update, which ours will wait for.
+  io.save_with(file.path(), _ => fail Rehearsed {}) catch e {
+    if e is io.Error(cause) and cause.reason is not :busy { fail cause }
+  }
+
+  print_plan()
+  io.update(file.path(), had => {
+    if had is some(contents) and not contents.is_empty() { fail AlreadySaved {} }
+    copy text.bytes
+  })
+}
+
+// With a closed pipe, `with_stdout` would end the program and leave an unfinished file behind.
+fn print_unbuffered(answer: Answer, free_on: Night?) {
+  report.write(answer, free_on, bytes => io.write_stdout(bytes)) catch e {
+    fail LostOutput { cause: e }
+  }
+}
+
+fn print_and_save(answer: Answer, free_on: Night?, previous: [Spell], file: cli.File) -> u8 {
+  text = spells.csv_text(spells.to_save(answer.plan, previous))
+  {
+    if answer.plan.marina.today is none {
+      save_afresh(file, text, () => print_unbuffered(answer, free_on))
+    } else {
+      save_over(file, text, () => print_unbuffered(answer, free_on))
     }
-  }) catch e {
+  } catch e {
     return match e {
+      AlreadySaved(_) => report_already_saved(file)
       LostOutput(lost) if lost.cause.reason is :closed => 141
       LostOutput(lost) => report_lost_output(lost.cause)
       io.Error(cause) => report_error(3, "the plan wasn't saved: {cause.unquoted()}")
@@ -90,6 +134,14 @@ fn print_and_save(answer: Answer, free_on: Night?, previous: [Spell], file: cli.
 fn print(answer: Answer, free_on: Night?) -> u8 {
   io.with_stdout(add => report.write(answer, free_on, add)) catch e { return report_lost_output(e) }
   0
+}
+
+fn report_already_saved(file: cli.File) -> u8 {
+  report_error(
+    2,
+    "{file} already has something in it. Give --previous and --today to carry on from it, "
+      + "or remove the file to start afresh",
+  )
 }
 
 fn report_lost_output(cause: io.Error) -> u8 {
@@ -111,6 +163,11 @@ fn main() -> u8 {
 
   if would_save_over_input(options) {
     return report_error(2, "--save names the berths, bookings or absences file")
+  }
+
+  // Saving would refuse this too, but only after the search.
+  if options.previous is none and options.save is some(file) and has_contents(file) {
+    return report_already_saved(file)
   }
 
   (marina, previous) = read_marina(options) catch e { return report_error(2, e.message) }

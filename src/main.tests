@@ -175,21 +175,32 @@ test "a plan that can't be saved gives exit code 3, and isn't printed" with scen
   })
 }
 
+const old_plan = "booking,berth,from,to\n101,V2,2027-07-01,2027-07-02\n"
+const carrying_on = "--previous plan --today 2027-07-01"
+
 test "a run that fails leaves the saved plan as it was" with scenarios {
   with_tool(() => {
-    write_file("plan", "old")
-    expect run_command("berths absences --save plan").exit_code == 2
+    (saved, options) = each((old_plan, carrying_on), ("", ""))
+    write_file("plan", saved)
+    expect run_command("berths absences --save plan {options}").exit_code == 2
 
-    process = start_command("berths bookings --save plan")
+    process = start_command("berths bookings --save plan {options}")
     process.close_output()
     expect process.wait_for_exit(1m) == 141
-    expect scenarios.read_file("plan") == "old"
+    expect scenarios.read_file("plan") == saved
   })
 }
 
 test "a crash or a failing disk leaves the old plan or the new one" with scenarios {
   with_tool(() => {
-    write_file("plan", "old")
+    write_file("plan", old_plan)
+    check_all_or_nothing("berths bookings --save plan {carrying_on}")
+  })
+}
+
+test "a crash or a failing disk leaves no half-written first plan" with scenarios {
+  with_tool(() => {
+    if each(false, true) { write_file("plan", "") }
     check_all_or_nothing("berths bookings --save plan")
   })
 }
@@ -1135,7 +1146,7 @@ test "of two runs at once without --previous, just one saves its plan" with scen
     operation = each(1..=60)
     (first, paused) = sim.pause_at_file_operation(
       operation,
-      1m,
+      5s,  // After a minute, the paused operation itself would time out.
       () => run_command("berths bookings --save plan"),
       _ => run_command("berths bookings --absences absences --save plan"),
     )

@@ -1,6 +1,7 @@
 #!/usr/bin/env python3
 """Plans made-up seasons again and again with the built program, and checks each step."""
 import csv
+import pathlib
 import random
 from collections import defaultdict
 
@@ -20,6 +21,11 @@ def read_saved():
             starts.append(start)
     assert starts == sorted(starts)
     return lying
+
+
+def plan_afresh(season, effort):
+    pathlib.Path("plan.csv").unlink(missing_ok=True)
+    plan(season, effort, "--save plan.csv")
 
 
 def nights_where(lying, is_wanted):
@@ -78,7 +84,7 @@ def upset(season, rng):
 texts = ""
 for seed in range(12):
     rng, season = random.Random(seed), make_season(6 + seed, 40, seed)
-    plan(season, 1, "--save plan.csv")
+    plan_afresh(season, 1)
     for today, free in [(3, None), (10, 10), (11, 14), (25, 25)]:
         season = upset(season, rng)
         texts += plan_again(season, today, effort=seed % 2, free=free)[0]
@@ -88,13 +94,13 @@ assert "has to arrive on" in texts and "has to leave on" in texts
 
 # A few more bookings leave nearly everyone where they were, and no news changes nothing.
 season = make_season(60, 90, seed=9)
-plan(season._replace(bookings=season.bookings[:-40]), 5, "--save plan.csv")
+plan_afresh(season._replace(bookings=season.bookings[:-40]), 5)
 text, kept = plan_again(season, 20, effort=5)
 assert kept > 0.9 and "WARNING" not in text, kept
 assert "Changes" not in plan_again(season, 21, effort=5)[0]
 
 # Most keep their berths at a very large marina too, although the search is cut short.
 season = make_season(500, 365, seed=2)
-plan(season._replace(bookings=season.bookings[:-500]), 3, "--save plan.csv")
+plan_afresh(season._replace(bookings=season.bookings[:-500]), 3)
 text, kept = plan_again(season, 100, effort=3)
 assert kept > 0.8 and "WARNING" in text, kept
