@@ -1160,3 +1160,68 @@ test "of two runs at once without --previous, just one saves its plan" with scen
     expect scenarios.read_file("plan") == scenarios.read_file(winner)
   })
 }
+
+test "ditto marks don't swallow a booking, or give it another's dates" with scenarios {
+  with_tool(() => {
+    under_notes = """
+      booking,boat,arrives,departs,length,beam,draft,notes
+      1,Tern,2027-07-01,2027-07-02,9,3,1.5,rally
+      2,Skua,2027-07-02,2027-07-03,9,3,1.5,"
+      3,Petrel,2027-07-03,2027-07-04,9,3,1.5,"
+
+      """
+    under_boat = """
+      booking,boat,arrives,departs,length,beam,draft
+      1,Tern,2027-07-01,2027-07-02,9,3,1.5
+      2,",2027-07-02,2027-07-03,9,3,1.5
+      3,",2027-07-03,2027-07-04,9,3,1.5
+
+      """
+    write_file("bookings", each(under_notes, under_boat))
+    expect run_command("berths bookings") == CommandResult {
+      exit_code: 2,
+      stderr: "berth-planner: bookings: a quote looks like a ditto mark (write the value out), "
+        + "on line 3\n",
+    }
+  })
+}
+
+test "a note may run over several lines, and a boat that has room comes early" with scenarios {
+  with_tool(() => {
+    write_file("berths", berths_header + "V1,10,3.5,1.8,\n")
+    write_file(
+      "bookings",
+      """
+        booking,boat,arrives,departs,length,beam,draft,notes
+        5,Auk,2027-07-05,2027-07-06,9,3,1.5,"Arrives late,
+        needs power"
+        2,Skua,2027-07-02,2027-07-06,9,3,1.5,
+        """,
+    )
+    write_file("plan", "booking,berth,from,to\n2,V1,2027-07-03,2027-07-06\n")
+
+    expect printed("berths bookings --previous plan --today 2027-07-01") == """
+      Night of Fri 2027-07-02
+        V1  Skua (2)  arrives
+
+      Night of Sat 2027-07-03
+        V1  Skua (2)
+
+      Night of Sun 2027-07-04
+        V1  Skua (2)
+
+      Night of Mon 2027-07-05
+        V1  Skua (2)  last night
+
+      Changes
+        Fri 2027-07-02  Skua (2)  was not placed, now V1
+
+      Not placed
+        Auk (5), arriving 2027-07-05 and departing 2027-07-06
+          Earlier bookings need every open berth that it fits on the night of 2027-07-05.
+
+      Placed 1 of 2 bookings, with 0 moves.
+
+      """
+  })
+}
