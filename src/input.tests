@@ -275,3 +275,58 @@ test "what's saved reads back the same, whatever the names and dates" (name: Tex
   spell = Spell { booking: "<{name}>", berth: "\"a\",\n{name}.", nights }
   expect spells_in(csv_text([spell])) == [spell]
 }
+
+// Each kind of file, as a heading and four rows. All have a column of notes.
+fn lines_of(heading: Str, row: fn(Int) -> Text) -> List<Text> {
+  List.filled_by(5, line => if line == 0 { "{heading.trim()},notes" } else { "{row(line)},x" })
+}
+
+type FileKind = berths | absences | bookings | plan
+
+fn FileKind.lines(self) -> List<Text> {
+  match self {
+    :berths => lines_of(berths_header, n => "V{n},10,3,2,Ada")
+    :absences => lines_of(absences_header, n => "P1,2027-0{n}-01,2027-0{n}-02")
+    :bookings => lines_of(bookings_header, n => "{n},Tern,2027-07-01,2027-07-02,9,3,1")
+    :plan => lines_of(spells_header, n => "{n},V1,2027-07-01,2027-07-02")
+  }
+}
+
+fn FileKind.count_rows(self, text: Str) -> Int {
+  match self {
+    :berths => read_berths(text).size
+    :absences => {
+      var berths = read_berths(two_berths)
+      read_absences(text, edit berths)
+      berths[1].holder?.absences.size else 0
+    }
+    :bookings => read_bookings(text).size
+    :plan => spells_in(text).size
+  }
+}
+
+// Returns the file with these cells in one column of some lines, which are counted from 0.
+fn FileKind.with_cells(self, cells: [(Int, Text)], edit rng: random.Rng) -> Text {
+  var rows = @lines().map(line => line.split(',').map(cell => Text(cell)))
+  column = rng.below(rows[0].size)
+  for (line, cell) in cells { rows[line][column] = cell }
+
+  ending = if rng.chance(0.5) { "\n" } else { "\r\n" }
+  rows.map(row => row.join(",") + ending).join("")
+}
+
+test "ditto marks in any file, column and rows are refused at the first" (seed: u32) {
+  var rng = random.new(seed), marks = List<(Int, Text)>()
+  forms: List<Text> = ["\"", "\"", "\"", "\" ", "\"\t\u{a0}"]
+  for line in 0..5 {
+    if rng.chance(0.4) { marks.push((line, forms[rng.below(forms.size)])) }
+  }
+
+  kind = each(FileKind.all)
+  count = kind.count_rows(kind.with_cells(marks, edit rng)) catch e {
+    expect e.message.contains("ditto mark") and e.message.ends_with("line {marks[0].0 + 1}")
+    return
+  }
+
+  expect count == 4 and marks.is_empty()
+}
