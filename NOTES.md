@@ -40,6 +40,8 @@ None.
   berth between them isn't a move. To extend a stay, change its departure date.
 - A booking is accepted however many moves it takes.
 - The first mistake in a file stops the run, and no plan is printed.
+- A ditto mark is reported on the line of the quote, even if no other quote closes it. The spaces
+  after it may be of any kind, or invisible characters.
 - An option can't be given twice, so all the absences have to be in one file.
 - The warning about a search that was cut short also goes to standard error, unless the plan is
   going to a terminal.

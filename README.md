@@ -23,6 +23,10 @@ They're CSV in UTF-8, with commas and a row of headings. Columns may come in any
 are ignored, as are empty rows. Dates look like 2027-07-01. Sizes are decimals with up to three
 places, in any one unit.
 
+A quoted cell may run over several lines, but then it can't begin, spaces aside, with a comma or a
+line break. That's refused in any column, since it looks like a lone `"` typed as a ditto mark, which
+would swallow the rows up to the next one. A `"` with words after it isn't taken for one.
+
 | File | Columns | |
 |-|-|-|
 | Berths | `berth,length,beam,draft,holder` | The sizes are the largest that a boat may have. `holder` is blank for a visitors' berth. |

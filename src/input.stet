@@ -79,13 +79,43 @@ fn decode_row<Row: csv.Csv + Owned>(cells: [Text], line: Size) -> Row {
   }
 }
 
+// Whether the first line of a cell has a quote, and then nothing but spaces before any comma.
+fn is_lone_quote(first_line: Str) -> Bool {
+  (before, some(after)) = first_line.cut('"') else return false
+  looks_blank(before) and looks_blank(after.cut(',').0)
+}
+
+// A quote that's typed as a ditto mark opens a cell, which swallows the rows up to the next quote.
+// Returns the rows before the first such mark, and its line if there is one.
+fn cut_at_ditto(text: Str) -> (Str, Int?) {
+  var line = 1, row_start = 0, is_quoted = false
+  var cell_start: Size? = 0  // none after a cell's first line
+  for at, byte in text.bytes {
+    match byte {
+      '"' => is_quoted = not is_quoted
+      ',' if not is_quoted => cell_start = at + 1
+      '\n' if not is_quoted => (row_start, cell_start) = (at + 1, at + 1)
+      '\n' => if cell_start.take() is some(start) and is_lone_quote(text[start..at]) {
+        return (text[..row_start], line)
+      }
+      else => {}
+    }
+
+    line += Int(byte == '\n')
+  }
+
+  (text, none)
+}
+
 // Moves on to the next row that isn't empty. Spreadsheets write an empty one as a line of commas.
-fn next_row(edit reader: csv.Reader) -> Bool {
+// A ditto mark is only reported once the rows before it have been read.
+fn next_row(edit reader: csv.Reader, ditto_line: Int?) -> Bool {
   while reader.next() {
     if not reader.row.all(cell => looks_blank(cell)) { return true }
   }
 
-  false
+  line = ditto_line else return false
+  fail mistake_on(line, "a quote looks like a ditto mark (write the value out)")
 }
 
 // Returns each row with its line number. The library's `named_reader` won't do, since it refuses a
@@ -93,10 +123,11 @@ fn next_row(edit reader: csv.Reader) -> Bool {
 fn read_rows<Row: csv.Csv + Owned>(text: Str) -> List<(Int, Row)> {
   var rows = List<(Int, Row)>()
   {
-    var reader = csv.reader(text, ',')
-    headings: List<Text> = if next_row(edit reader) { reader.row } else { [] }
+    (readable, ditto_line) = cut_at_ditto(text)
+    var reader = csv.reader(readable, ',')
+    headings: List<Text> = if next_row(edit reader, ditto_line) { reader.row } else { [] }
     columns = find_columns<Row>(headings, reader.line)
-    while next_row(edit reader) {
+    while next_row(edit reader, ditto_line) {
       line = reader.line
       if reader.row.size != headings.size { fail csv.ParseError { line, kind: :wrong_cell_count } }
       rows.push((line, decode_row<Row>(columns.map(column => reader.row[column]), line)))

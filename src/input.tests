@@ -66,7 +66,13 @@ const berth_columns: List<List<Text>> = [
   ["holder", "", "Ada"],
 ]
 
-test "spare columns change nothing, whatever is in them" (texts: List<Text>, seed: u32) {
+// The ticket's rule, for what a cell holds.
+fn is_ditto(cell: Str) -> Bool {
+  first = cell.char_list().first_where(c => c == '\n' or not looks_blank("{c}"))
+  cell.contains("\n") and first is some(',' | '\n')
+}
+
+test "spare columns change nothing, unless they have a ditto mark" (texts: List<Text>, seed: u32) {
   var rng = random.new(seed), columns = copy berth_columns
   headings: List<Text> = ["", " ", "Notes", "notes", "holder's phone", "Length\n(feet)"]
   for text in texts {
@@ -75,7 +81,11 @@ test "spare columns change nothing, whatever is in them" (texts: List<Text>, see
   }
 
   rng.shuffle(edit columns)
-  expect read_berths(file_of(columns)) == read_berths(two_berths)
+  if texts.any(text => is_ditto(text)) {
+    expect berths_mistake(file_of(columns)).contains("ditto mark")
+  } else {
+    expect read_berths(file_of(columns)) == read_berths(two_berths)
+  }
 }
 
 test "a column that's read can't be there twice, since either could be the right one" (seed: u32) {
@@ -151,12 +161,15 @@ fn char_with(property: Str, edit rng: random.Rng) -> Char {
 }
 
 // Returns a quoted cell that reads as `text` does, with invisible characters anywhere in it, and
-// any kinds of space at its ends and between its words.
+// any kinds of space at its ends and between its words. It can't begin with a line break.
 fn disguised(text: Str, edit rng: random.Rng) -> Text {
   var cell = ""
   for c in " {text} ".chars {
     if c == ' ' {
-      for _ in 0..rng.between(1, 2) { cell.push_char(char_with("White_Space", edit rng)) }
+      for _ in 0..rng.between(1, 2) {
+        space = char_with("White_Space", edit rng)
+        if not is_ditto("{cell}{space}") { cell.push_char(space) }
+      }
     } else {
       cell.push_char(c)
     }
@@ -329,4 +342,20 @@ test "ditto marks in any file, column and rows are refused at the first" (seed: 
   }
 
   expect count == 4 and marks.is_empty()
+}
+
+fn notes_mistake(cells: Str) -> Text {
+  berths_mistake("berth,length,beam,draft,holder,a,b\nV1,10,3,2,,{cells}\n")
+}
+
+test "other cells of several lines, and cells of one that begin with a comma, are read" {
+  cell = each("x\n", "x,\n,\n", "\"\"\n", "x\"\"\n\"\",\n", ",", " , x", "")
+  expect notes_mistake("\"{cell}\",\"{cell}\"") == "none"
+}
+
+test "a ditto mark has its own line, even in a row that's empty, unless a mistake comes first" {
+  expect notes_mistake("\"a\nb\",\" \nc\"").ends_with("ditto mark (write the value out), on line 3")
+  expect berths_mistake(two_berths + ",,,,\"\n\"\n").contains("ditto mark")
+  expect berths_mistake("\u{feff}\",x\n\"," + two_berths).contains("ditto mark")
+  expect berths_mistake(berths_header + "V1,0,3,2,\nV2,9,3,2,\"\n").ends_with("than 0, on line 2")
 }
