@@ -379,6 +379,9 @@ test "a promise outranks a new booking, and one that's overdue is refused" with 
         Auk (5), arriving 2027-07-02 and departing 2027-07-05
           It was due before today, and had no berth last night.
 
+      Not in the bookings file
+        1  V1  from 2027-07-03 to 2027-07-06
+
       Placed 2 of 4 bookings, with 0 moves.
 
       """
@@ -1221,6 +1224,42 @@ test "a note may run over several lines, and a boat that has room comes early" w
           Earlier bookings need every open berth that it fits on the night of 2027-07-05.
 
       Placed 1 of 2 bookings, with 0 moves.
+
+      """
+  })
+}
+
+test "rows of the previous plan whose booking is missing are listed, and their berths are freed"
+    with scenarios {
+  with_tool(() => {
+    write_file("berths", berths_header + "V1,10,3.5,1.8,\nV2,14,4.5,2.4,\n")
+    write_file("bookings", bookings_header + "007,Tern,2027-07-01,2027-07-05,9,3,1.5\n")
+    write_file(
+      "plan",
+      """
+        booking,berth,from,to
+        7,V1,2027-07-01,2027-07-05
+        12,V2,2027-07-01,2027-07-02
+        30,V2,2027-07-03,2027-07-05
+        30,V1,2027-07-05,2027-07-07
+        """,
+    )
+
+    expect printed("berths bookings --previous plan --today 2027-07-02 --free 2027-07-02") == """
+      Not placed
+        Tern (007), arriving 2027-07-01 and departing 2027-07-05
+          It was due before today, and had no berth last night.
+
+      Not in the bookings file
+        7   V1  from 2027-07-01 to 2027-07-05
+        30  V2  from 2027-07-03 to 2027-07-05
+        30  V1  from 2027-07-05 to 2027-07-07
+
+      Free on the night of Fri 2027-07-02
+        V1  10 x 3.5 x 1.8  no limit
+        V2  14 x 4.5 x 2.4  no limit
+
+      Placed 0 of 1 booking, with 0 moves.
 
       """
   })
