@@ -1,4 +1,5 @@
 // These tests run the real main on a simulated machine.
+import random
 import sim
 import server/scenarios {
   CommandResult, check_all_or_nothing, run_command, start_command, write_file,
@@ -1262,5 +1263,48 @@ test "rows of the previous plan whose booking is missing are listed, and their b
       Placed 0 of 1 booking, with 0 moves.
 
       """
+  })
+}
+
+test "just the rows with nights left and no booking are listed, as they're written" (seed: u32)
+    with scenarios {
+  with_tool(() => {
+    var rng = random.new(seed), bookings = copy bookings_header
+    var rows = List<(Text, Text, Int, Int, Bool)>()
+    for name in ["a1", "b1", "c1", "d1"] {
+      // A booking that's in the file may be over by today, which is the 4th, or fit no berth.
+      is_booked = rng.chance(0.5)
+      if is_booked {
+        dates = "2027-07-01,2027-07-0{rng.between(2, 9)}"
+        bookings.add("{name},Tern,{dates},{rng.between(9, 20)},3,1\n")
+      }
+
+      var from = rng.between(1, 5)
+      while from < 8 and rng.chance(0.8) {
+        to = from + rng.between(1, 2)
+        spelled = if rng.chance(0.5) { name.upper_ascii() } else { Text(name) }
+        berth = "{if rng.chance(0.5) { "V" } else { "v" }}{rng.between(1, 3)}"
+        rows.push((spelled, berth, from, to, is_booked))
+        from = to
+      }
+    }
+
+    rng.shuffle(edit rows)
+    var plan = "booking,berth,from,to\n", listed = ""
+    for (name, berth, from, to, is_booked) in rows {
+      plan.add("{name},{berth},2027-07-0{from},2027-07-0{to}\n")
+      if to > 4 and not is_booked {
+        listed.add("  {name}  {berth}  from 2027-07-0{from} to 2027-07-0{to}\n")
+      }
+    }
+
+    write_file("bookings", bookings)
+    write_file("plan", plan)
+    text = printed("berths bookings --previous plan --today 2027-07-04 {each("", "--save plan")}")
+    if listed.is_empty() {
+      expect not text.contains("Not in the bookings file")
+    } else {
+      expect text.contains("Not in the bookings file\n{listed}\nPlaced")
+    }
   })
 }

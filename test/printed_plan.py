@@ -124,6 +124,15 @@ def refusal_lines(season, today, granted, reasons):
     return cut_short, not_placed
 
 
+def unbooked_lines(season, previous_rows, today):
+    booked = {booking.reference for booking in season.bookings}
+    return [
+        f"  {row['booking']}  {row['berth']}  from {row['from']} to {row['to']}"
+        for row in previous_rows
+        if row["booking"] not in booked and night_of(row["to"]) > today
+    ]
+
+
 def free_lines(season, places, free):
     visited = {(berth.name, night) for nights in places.values() for night, berth in nights.items()}
 
@@ -142,8 +151,8 @@ def free_lines(season, places, free):
     return lines or ["  None"]
 
 
-def check(text, season, previous=None, today=None, free=None):
-    """`previous` has each booking's berth on each night of the previous plan, by name."""
+def check(text, season, previous=None, today=None, free=None, previous_rows=()):
+    """`previous` has each booking's berth on each night of `previous_rows`, by name."""
     is_fresh = previous is None
     if is_fresh:
         previous = defaultdict(dict)
@@ -157,8 +166,10 @@ def check(text, season, previous=None, today=None, free=None):
     expected = list(night_lines(season, places, moved_from, previous, today))
     moves = move_lines(season, places, moved_from)
     changes = [] if is_fresh else change_lines(season, places, previous, today)
-    sections = moves, changes, *refusal_lines(season, today, granted, reasons)
-    for heading, lines in zip(["Moves", "Changes", "Cut short", "Not placed"], sections):
+    unbooked = unbooked_lines(season, previous_rows, today)
+    sections = moves, changes, *refusal_lines(season, today, granted, reasons), unbooked
+    headings = "Moves", "Changes", "Cut short", "Not placed", "Not in the bookings file"
+    for heading, lines in zip(headings, sections):
         if lines:
             expected += [heading, *lines, ""]
 

@@ -9,16 +9,20 @@ from printed_plan import check
 from season import day, make_season, night_of, plan
 
 
+def saved_rows():
+    with open("plan.csv") as file:
+        return list(csv.DictReader(file))
+
+
 def read_saved():
     """Returns each booking's berth on each night, by name."""
     lying, starts = defaultdict(dict), []
-    with open("plan.csv") as file:
-        for row in csv.DictReader(file):
-            start, end = night_of(row["from"]), night_of(row["to"])
-            nights = lying[row["booking"]]
-            assert start not in nights and nights.get(start - 1) != row["berth"], row
-            nights.update(dict.fromkeys(range(start, end), row["berth"]))
-            starts.append(start)
+    for row in saved_rows():
+        start, end = night_of(row["from"]), night_of(row["to"])
+        nights = lying[row["booking"]]
+        assert start not in nights and nights.get(start - 1) != row["berth"], row
+        nights.update(dict.fromkeys(range(start, end), row["berth"]))
+        starts.append(start)
     assert starts == sorted(starts)
     return lying
 
@@ -39,13 +43,13 @@ def nights_where(lying, is_wanted):
 
 def plan_again(season, today, effort, free=None):
     """Returns the printed plan, and the share of the bookings that kept their berths."""
-    previous = read_saved()
+    previous, previous_rows = read_saved(), saved_rows()
     options = f"--previous plan.csv --today {day(today)} --save plan.csv"
     text = plan(season, effort, options if free is None else f"{options} --free {day(free)}")
     saved = read_saved()
     assert nights_where(saved, lambda n: n < today) == nights_where(previous, lambda n: n < today)
 
-    places = check(text, season, previous, today, free).places
+    places = check(text, season, previous, today, free, previous_rows).places
     assert nights_where(saved, lambda night: night >= today) == {
         (booking.reference, night): berth.name
         for booking, nights in places.items()
@@ -91,6 +95,7 @@ for seed in range(12):
 for words in ["Cut short", "due before today", "now not placed", "was not placed", "aren't away"]:
     assert words in texts, words
 assert "has to arrive on" in texts and "has to leave on" in texts
+assert "Not in the bookings file" in texts
 
 # A few more bookings leave nearly everyone where they were, and no news changes nothing.
 season = make_season(60, 90, seed=9)
