@@ -30,6 +30,8 @@ None.
 13. Rule 3 holds for a passing boat too. A holder's berth is listed only on a night when they're
     away, and has to be left by the day of that return, so it never says "no limit".
 14. `--free` changes nothing else that's printed or saved.
+15. No night of the previous plan, from today on, is dropped unannounced because its booking is
+    missing.
 
 ## Other rules
 - Names of berths, references of bookings and headings are compared without regard to case, to
@@ -53,6 +55,8 @@ None.
 - "Cut short" is in the order of the bookings file, with a boat's "has to arrive on" just before its
   "has to leave on". The date after "not" is the booking's own, even if that's before today.
 - A boat that's "Not placed" is told all its nights without room, early ones included.
+- "Not in the bookings file" gives each row's own dates, even if it began before today. A booking
+  that's in the file isn't listed there, even if its dates no longer include the row's nights.
 - Rows of a previous plan that follow on in one berth are saved as one, and names are saved as the
   berths and bookings files spell them.
 - After a run that ended with a warning, planning again may find fewer moves, and so change promised

@@ -83,7 +83,12 @@ arrive on" or "has to leave on" or both, or under "Not placed" if that first nig
 boat that isn't in port has its first planned night marked "arrives". "Changes" gives the first
 night on which each booking's berth, or lack of one, differs from the previous plan.
 
-It first tries to mend the previous plan, by giving other berths to just the boats that are in the
+**To cancel a booking, remove it from the bookings file.** Its berth is freed, `--free` may offer it,
+and saving drops its nights from today on. So that a slip doesn't pass for a cancellation, as when a
+spreadsheet turns `007` into `7`, "Not in the bookings file" lists each row of the previous plan that
+has a night from today on and no booking, in that plan's order and spelling.
+
+The search first tries to mend the previous plan, by giving other berths to just the boats that are in the
 way, and those in their way in turn. In a full marina of 500 berths, 40 extensions then change 40 of
 10,293 bookings, with no moves. If moves remain, it also searches as it does for a fresh plan, with
 the last quarter of the effort spent on changing as few bookings as it can, and takes the better
@@ -154,8 +159,10 @@ Cyrillic B, still make two berths.
 - Before today, the rows to be saved put just the same bookings in the same berths on the same
   nights as the rows that were read. That the new plan has no night before today is checked on every
   save.
+- Given the rows and the bookings, the rows picked for "Not in the bookings file" are just those that
+  have a night from today on and no booking. Their order and spelling are only tested.
 
-The code that feeds those two is only tested. It finds each booking's rows by name, passes on
+The code that feeds those three is only tested. It matches rows to bookings by name, passes on
 `--today`, and hands the planner every booking that has nights left, in the order of the file.
 
 **Proved about free berths** (src/vacancies.stet):

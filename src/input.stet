@@ -3,7 +3,7 @@ import csv
 import time
 import unicode
 import ./marina { Berth, Booking, Dimensions, Holder, Marina, Measure, Nights }
-import ./spells { Spell }
+import ./spells { PreviousRow, Spell }
 
 pub data Mistake { message: Text }
 
@@ -212,12 +212,12 @@ fn respell(name: Text, edit spellings: Map<Text, Text>) -> Text {
   spellings.get_or_insert(key_of(name), name)
 }
 
-// Reads a previous plan, which needn't keep the marina's rules. Its names come back as the marina
-// spells them, or for those that are gone as the file first does, so they can be compared exactly.
-pub fn read_spells(text: Str, marina: Marina) -> List<Spell> {
+// Reads a previous plan, which needn't keep the marina's rules. Its names are respelled as the
+// marina has them, or for those that are gone as the file first does.
+pub fn read_previous(text: Str, marina: Marina) -> List<PreviousRow> {
   var berths = Map.of(marina.berths, berth => (key_of(berth.name), berth.name))
   var references = Map.of(marina.bookings, each => (key_of(each.reference), each.reference))
-  var spells = List<Spell>(), berthed = Map<Text, List<Nights>>()
+  var rows = List<PreviousRow>(), berthed = Map<Text, List<Nights>>()
   for (line, row) in read_rows<SpellRow>(text) {
     spell = Spell {
       booking: respell(row.booking, edit references),
@@ -231,8 +231,9 @@ pub fn read_spells(text: Str, marina: Marina) -> List<Spell> {
     }
 
     earlier.push(spell.nights)
-    spells.push(spell)
+    as_written = Spell { booking: row.booking, berth: row.berth, nights: spell.nights }
+    rows.push(PreviousRow { spell, as_written })
   }
 
-  spells
+  rows
 }

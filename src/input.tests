@@ -251,7 +251,7 @@ const spells_header = "booking,berth,from,to\n"
 
 fn spells_in(text: Str) -> List<Spell> {
   bookings = read_bookings(bookings_header + "Ab 1,Tern,1970-01-02,1970-01-04,9,3,2\n")
-  read_spells(text, Marina { berths: read_berths(two_berths), bookings })
+  read_previous(text, Marina { berths: read_berths(two_berths), bookings }).map(row => row.spell)
 }
 
 fn spells_mistake(text: Str) -> Text {

@@ -4,10 +4,10 @@ import io
 import system
 import time
 import ./input
-import ./marina { Marina, Night }
+import ./marina { Marina }
 import ./planner { Answer }
 import ./replanning
-import ./report
+import ./report { Extras }
 import ./search
 import ./spells { Spell }
 
@@ -42,17 +42,21 @@ fn read_file<T: Owned>(file: cli.File, parse: fn(Str) -> T fails input.Mistake) 
   parse(text) catch mistake { fail BadInput { message: "{file}: {mistake.message}" } }
 }
 
-// Returns what's to be planned, and the rows of the previous plan if there is one.
-fn read_marina(options: Options) -> (Marina, List<Spell>) {
+// What's to be planned, the rows of any previous plan, and those of them that have no booking.
+data Inputs { marina: Marina, previous: List<Spell> = [], unbooked: List<Spell> = [] }
+
+fn read_inputs(options: Options) -> Inputs {
   var berths = read_file(options.berths, input.read_berths)
   if options.absences is some(file) {
     read_file(file, text => input.read_absences(text, edit berths))
   }
 
   marina = Marina { berths, bookings: read_file(options.bookings, input.read_bookings) }
-  (some(file), some(today)) = (options.previous, options.today) else return (marina, [])
-  previous = read_file(file, text => input.read_spells(text, marina))
-  (replanning.from_today(marina, previous, today.day_number()), previous)
+  (some(file), some(today)) = (options.previous, options.today) else return Inputs { marina }
+  rows = read_file(file, text => input.read_previous(text, marina))
+  previous = rows.map(row => row.spell)
+  unbooked = replanning.unbooked_rows(rows, marina.bookings, today.day_number())
+  Inputs { marina: replanning.from_today(marina, previous, today.day_number()), previous, unbooked }
 }
 
 // A path that can't be looked at is left to fail when it's saved.
@@ -105,19 +109,19 @@ fn save_afresh(file: cli.File, text: Str, print_plan: fn() fails LostOutput) {
 }
 
 // With a closed pipe, `with_stdout` would end the program and leave an unfinished file behind.
-fn print_unbuffered(answer: Answer, free_on: Night?) {
-  report.write(answer, free_on, bytes => io.write_stdout(bytes)) catch e {
+fn print_unbuffered(answer: Answer, extras: Extras) {
+  report.write(answer, extras, bytes => io.write_stdout(bytes)) catch e {
     fail LostOutput { cause: e }
   }
 }
 
-fn print_and_save(answer: Answer, free_on: Night?, previous: [Spell], file: cli.File) -> u8 {
+fn print_and_save(answer: Answer, extras: Extras, previous: [Spell], file: cli.File) -> u8 {
   text = spells.csv_text(spells.to_save(answer.plan, previous))
   {
     if answer.plan.marina.today is none {
-      save_afresh(file, text, () => print_unbuffered(answer, free_on))
+      save_afresh(file, text, () => print_unbuffered(answer, extras))
     } else {
-      save_over(file, text, () => print_unbuffered(answer, free_on))
+      save_over(file, text, () => print_unbuffered(answer, extras))
     }
   } catch e {
     return match e {
@@ -131,8 +135,8 @@ fn print_and_save(answer: Answer, free_on: Night?, previous: [Spell], file: cli.
   0
 }
 
-fn print(answer: Answer, free_on: Night?) -> u8 {
-  io.with_stdout(add => report.write(answer, free_on, add)) catch e { return report_lost_output(e) }
+fn print(answer: Answer, extras: Extras) -> u8 {
+  io.with_stdout(add => report.write(answer, extras, add)) catch e { return report_lost_output(e) }
   0
 }
 
@@ -170,13 +174,16 @@ fn main() -> u8 {
     return report_already_saved(file)
   }
 
-  (marina, previous) = read_marina(options) catch e { return report_error(2, e.message) }
+  Inputs { marina, previous, unbooked } = read_inputs(options) catch e {
+    return report_error(2, e.message)
+  }
+
   answer = planner.solve(marina, options.effort * search.work_per_second)
-  free_on = options.free?.day_number()
+  extras = Extras { unbooked, free_on: options.free?.day_number() }
   exit_code = if options.save is some(file) {
-    print_and_save(answer, free_on, previous, file)
+    print_and_save(answer, extras, previous, file)
   } else {
-    print(answer, free_on)
+    print(answer, extras)
   }
 
   if exit_code != 0 { return exit_code }

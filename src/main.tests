@@ -636,11 +636,13 @@ test "names from a previous plan can't send codes to the terminal either" with s
     )
     write_file(
       "plan",
-      "booking,berth,from,to\n1,\u{1b}[2J,2027-07-01,2027-07-04\n2,V1,2027-07-04,2027-07-05",
+      "booking,berth,from,to\n1,\u{1b}[2J,2027-07-01,2027-07-04\n2,V1,2027-07-04,2027-07-05\n"
+        + "\u{1b}[2J,\u{1b}[2J,2027-07-04,2027-07-05",
     )
 
     text = printed("berths bookings --previous plan --today 2027-07-02")
     expect text.contains("Changes") and text.contains("Cut short") and not text.contains("\u{1b}")
+    expect text.contains("Not in the bookings file")
   })
 }
 

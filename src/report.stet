@@ -5,9 +5,14 @@ import unicode
 import ./marina { Berth, Booking, Dimensions, Marina, Measure, Night, Nights, Stay, berth_during }
 import ./plan { Plan, Refusal }
 import ./planner { Answer }
+import ./spells { Spell }
 import ./vacancies { Vacancy }
 
 const weekdays: List<Text> = ["Mon", "Tue", "Wed", "Thu", "Fri", "Sat", "Sun"]
+
+// What's reported besides the plan: the previous plan's rows that have no booking, and the berths
+// that are free on a night.
+pub data Extras { unbooked: List<Spell>, free_on: Night? }
 
 // A stay, with whose it is and the berth that the boat has moved from, if any.
 data Entry { booking: Size, stay: Stay, moved_from: Size? }
@@ -218,6 +223,10 @@ fn write_refusals<E>(plan: Plan, add: fn([u8]) fails E) {
   if not not_placed.is_empty() { add("Not placed\n{not_placed}\n") }
 }
 
+fn unbooked_row(spell: Spell) -> List<Text> {
+  [spell.booking, spell.berth, "from {date(spell.nights.start)} to {date(spell.nights.end)}"]
+}
+
 fn vacancy_row(vacancy: Vacancy, berths: [Berth]) -> List<Text> {
   berth = berths[vacancy.berth]
   [
@@ -259,7 +268,7 @@ fn summary(answer: Answer) -> Text {
 }
 
 // The summary comes last, since the end of a long plan is what stays on the screen.
-pub fn write<E>(answer: Answer, free_on: Night?, add: fn([u8]) fails E) {
+pub fn write<E>(answer: Answer, extras: Extras, add: fn([u8]) fails E) {
   plan = answer.plan
   entries = entries_by_date(plan)
   write_nights(plan, entries, add)
@@ -271,6 +280,11 @@ pub fn write<E>(answer: Answer, free_on: Night?, add: fn([u8]) fails E) {
   if not changes.is_empty() { add("Changes\n{indented_table(changes)}\n") }
 
   write_refusals(plan, add)
-  if free_on is some(night) { add(free_section(plan, night)) }
+  unbooked = extras.unbooked.map(spell => unbooked_row(spell))
+  if not unbooked.is_empty() {
+    add("Not in the bookings file\n{indented_table(unbooked)}\n")
+  }
+
+  if extras.free_on is some(night) { add(free_section(plan, night)) }
   add(summary(answer))
 }

@@ -7,6 +7,10 @@ import ./plan { Plan }
 // One row of the file: a booking's unbroken nights in one berth.
 pub data Spell { booking: Text, berth: Text, nights: Nights }
 
+// A row of a previous plan. The names in `spell` are respelled, so that they can be compared
+// exactly.
+pub data PreviousRow { spell: Spell, as_written: Spell }
+
 spec fn lies(spells: [Spell], booking: Text, berth: Text, night: Int) -> Bool {
   any spell in spells {
     spell.booking == booking
