@@ -80,9 +80,7 @@ fn next_needed(plan: Plan, night: Night) -> List<Night?> {
       every stay in plan.outcomes[earlier].stays() { allows_for(needed, stay, night) }
     }
 
-    for at, stay in outcome.stays() {
-      invariant every done in outcome.stays()[..at] { allows_for(needed, done, night) }
-
+    for stay in outcome.stays() {
       if stay.nights.end <= night { continue }
       first = max(stay.nights.start, night)
       needed[stay.berth] = min(needed[stay.berth] else first, first)

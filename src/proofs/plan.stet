@@ -101,8 +101,6 @@ proof fn rival_has_room(night: Int, index: Size, plan: Plan, rival: [Outcome]) {
   berth_of = rival.map(outcome => berth_at(outcome, night))
   prove every boat in 0..rival.size {
     if reasons.wants_berth(boat, index, night, draft) { has_berth(rival[boat], night) }
-  } by {
-    berthed_until_leaving(plan.outcomes[boat], plan.marina.bookings[boat], night)
   }
 
   prove every boat in 0..rival.size {
