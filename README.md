@@ -24,8 +24,8 @@ are ignored, as are empty rows. Dates look like 2027-07-01. Sizes are decimals w
 places, in any one unit.
 
 A quoted cell may run over several lines, but then it can't begin, spaces aside, with a comma or a
-line break. That's refused in any column, since it looks like a lone `"` typed as a ditto mark, which
-would swallow the rows up to the next one. A `"` with words after it isn't taken for one.
+line break. That's refused in any column, since it looks like a lone `"` typed as a ditto mark,
+which would swallow the rows up to the next one. A `"` with words after it isn't taken for one.
 
 | File | Columns | |
 |-|-|-|
@@ -83,16 +83,16 @@ arrive on" or "has to leave on" or both, or under "Not placed" if that first nig
 boat that isn't in port has its first planned night marked "arrives". "Changes" gives the first
 night on which each booking's berth, or lack of one, differs from the previous plan.
 
-**To cancel a booking, remove it from the bookings file.** Its berth is freed, `--free` may offer it,
-and saving drops its nights from today on. So that a slip doesn't pass for a cancellation, as when a
-spreadsheet turns `007` into `7`, "Not in the bookings file" lists each row of the previous plan that
-has a night from today on and no booking, in that plan's order and spelling.
+**To cancel a booking, remove it from the bookings file.** Its berth is freed, `--free` may offer
+it, and saving drops its nights from today on. So that a slip doesn't pass for a cancellation, as
+when a spreadsheet turns `007` into `7`, "Not in the bookings file" lists each row of the previous
+plan that has a night from today on and no booking, in that plan's order and spelling.
 
-The search first tries to mend the previous plan, by giving other berths to just the boats that are in the
-way, and those in their way in turn. In a full marina of 500 berths, 40 extensions then change 40 of
-10,293 bookings, with no moves. If moves remain, it also searches as it does for a fresh plan, with
-the last quarter of the effort spent on changing as few bookings as it can, and takes the better
-plan. Mending can add up to a quarter to the time.
+The search first tries to mend the previous plan, by giving other berths to just the boats that are
+in the way, and those in their way in turn. In a full marina of 500 berths, 40 extensions then
+change 40 of 10,293 bookings, with no moves. If moves remain, it also searches as it does for a
+fresh plan, with the last quarter of the effort spent on changing as few bookings as it can, and
+takes the better plan. Mending can add up to a quarter to the time.
 
 **The fewest moves still come first, and a search that's cut short can cost promised berths.** It
 takes a plan with one move fewer however many berths that changes, and may have no time to win them
@@ -104,10 +104,10 @@ Carrying on a fifth of the way through made-up seasons, at the default effort:
 
 | Berths | Nights | Bookings added | Time | Moves | Bookings given other berths |
 |-:|-:|-:|-:|-|-|
-| 60 | 60 | 10 | 2 s | 5, the fewest possible | 2 of 368 |
-| 150 | 150 | 100 | 2 s | none | 58 of 2,258 |
-| 500 | 365 | 20 | 11 s | 4, with a warning | 247 of 19,061 |
-| 1,000 | 730 | 20 | 50 to 80 s | 1,985, down from about 5,000, with a warning | 19,616 of 79,400 |
+| 60 | 60 | 10 | 5 s | 9, the fewest possible | 1 of 350 |
+| 150 | 150 | 100 | 14 s | 4, with a warning | 18 of 2,614 |
+| 500 | 365 | 20 | 23 s | 9, with a warning | 473 of 19,431 |
+| 1,000 | 730 | 20 | 50 s | 2,111, with a warning | 19,863 of 78,091 |
 
 ## What's free for a passing boat
 `--free DATE` adds a section just before the summary, with the berths that a boat could have that
@@ -148,26 +148,26 @@ next run doesn't know that you gave a berth away.
 That the planner always finds a plan that passes is only tested. If it didn't, the program would
 stop with an error.
 
-All the proofs, here and below, begin once the files have been read, and end before the answer is put
-into words or CSV. They take each row of the berths file for a different berth. Refusing one that's
-listed twice is only tested, and letters from two alphabets that look alike, such as a Latin and a
-Cyrillic B, still make two berths.
+All the proofs, here and below, begin once the files have been read, and end before the answer is
+put into words or CSV. They take each row of the berths file for a different berth. Refusing one
+that's listed twice is only tested, and letters from two alphabets that look alike, such as a Latin
+and a Cyrillic B, still make two berths.
 
 **Proved about planning again** (src/replanning.stet and src/spells.stet):
-- Given a booking's rows in the previous plan, these are worked out as defined above: its nights from
-  today on, whether and where it's in port, and its promised nights.
+- Given a booking's rows in the previous plan, these are worked out as defined above: its nights
+  from today on, whether and where it's in port, and its promised nights.
 - Before today, the rows to be saved put just the same bookings in the same berths on the same
   nights as the rows that were read. That the new plan has no night before today is checked on every
   save.
-- Given the rows and the bookings, the rows picked for "Not in the bookings file" are just those that
-  have a night from today on and no booking. Their order and spelling are only tested.
+- Given the rows and the bookings, the rows picked for "Not in the bookings file" are just those
+  that have a night from today on and no booking. Their order and spelling are only tested.
 
 The code that feeds those three is only tested. It matches rows to bookings by name, passes on
 `--today`, and hands the planner every booking that has nights left, in the order of the file.
 
 **Proved about free berths** (src/vacancies.stet):
-- From DATE until its "leave by" day, or ever after if it has no limit, a listed berth has no visitor
-  in the plan, and any holder is away and doesn't return.
+- From DATE until its "leave by" day, or ever after if it has no limit, a listed berth has no
+  visitor in the plan, and any holder is away and doesn't return.
 - That day is after DATE, and a visitor or the holder really has the berth that night.
 - Every berth that's free on DATE is listed, once, in the order of the berths.
 
@@ -199,7 +199,8 @@ The code that feeds those three is only tested. It matches rows to bookings by n
 - That a run without `--previous` never replaces a saved plan, even one that another such run saves
   at the same time.
 - That `--free` changes nothing else that's printed or saved, and refuses a date before `--today`.
-- Reading the files and printing the plan. test/seasons.py checks every line that's printed for
-  whole seasons, of up to 500 berths or three years. It works out the notes, the moves, the refusals
-  and their reasons, and the free berths for itself. test/replanning.py does the same for seasons
-  that are planned again, with their changes and saved files.
+- Reading the files, with ditto marks in any of them, and printing the plan. test/seasons.py checks
+  every line that's printed for whole seasons, of up to 500 berths or three years. It works out the
+  notes, the moves, the refusals and their reasons, and the free berths for itself.
+  test/replanning.py does the same for seasons that are planned again, with their changes and saved
+  files.
