@@ -36,9 +36,9 @@ which would swallow the rows up to the next one. A `"` with words after it isn't
 
 ## How it decides
 **First come, first served,** in the order of the bookings file. A booking is accepted if there's
-any way to berth it for its whole stay along with those accepted above it, even if boats must move.
-So a booking that's added at the end never costs another its place, though it may change its berth.
-A run without `--previous` plans afresh, and doesn't know where boats are already lying.
+any way to berth it for its whole stay along with those accepted above it, however many moves that
+takes. So a booking that's added at the end never costs another its place, though it may change its
+berth. A run without `--previous` plans afresh, and doesn't know where boats are already lying.
 
 **Then the fewest moves.** Annealing looks for a good plan, a lower bound shows how many moves can't
 be avoided, and branch and bound closes any gap. If the search is cut short before they meet, the
@@ -82,6 +82,8 @@ from tonight, if it's in port) until one has no room. It's then listed under "Cu
 arrive on" or "has to leave on" or both, or under "Not placed" if that first night has no room. A
 boat that isn't in port has its first planned night marked "arrives". "Changes" gives the first
 night on which each booking's berth, or lack of one, differs from the previous plan.
+
+**To extend a stay, change its departure date.**
 
 **To cancel a booking, remove it from the bookings file.** Its berth is freed, `--free` may offer
 it, and saving drops its nights from today on. So that a slip doesn't pass for a cancellation, as
