@@ -1,6 +1,16 @@
-// Short ways to write a marina in a test. Nights are numbered from 0.
+// Short ways to write a marina, its files and its plan in a test. Nights are numbered from 0.
 import random
 import ./marina { Berth, Booking, Dimensions, Holder, Marina, Measure, Nights, Stay }
+import ./plan { Outcome }
+
+// The first line of each kind of file.
+pub const berths_header = "berth,length,beam,draft,holder\n"
+pub const absences_header = "berth,leaves,returns\n"
+pub const bookings_header = "booking,boat,arrives,departs,length,beam,draft\n"
+pub const plan_header = "booking,berth,from,to\n"
+
+// More than any search in the tests needs.
+pub const ample_work = 1_000_000_000_000
 
 pub fn dimensions(length: Measure, beam: Measure = 3, draft: Measure = 2) -> Dimensions {
   Dimensions { length, beam, draft }
@@ -10,6 +20,11 @@ pub fn nights(start: Int, end: Int) -> Nights { Nights { start, end } }
 
 pub fn stay(berth: Size, start: Int, end: Int) -> Stay {
   Stay { berth, nights: nights(start, end) }
+}
+
+// Each stay is a berth, a start and an end.
+pub fn placed(stays: [(Int, Int, Int)]) -> Outcome {
+  :placed(stays.map(((berth, start, end)) => stay(berth, start, end)))
 }
 
 pub fn visitor_berth(limits: Dimensions) -> Berth { Berth { name: "berth", limits } }
@@ -32,9 +47,9 @@ pub fn promised(wanted: Booking, count: Size) -> Booking {
   promised_only(wanted, wanted.nights.start, wanted.nights.start + count)
 }
 
-// The same, for any of its nights.
-pub fn promised_only(wanted: Booking, start: Int, end: Int) -> Booking {
-  Booking { ..wanted, promised: nights(start, end), previous: [stay(0, start, end)] }
+// The same, for any of its nights and any berth.
+pub fn promised_only(wanted: Booking, start: Int, end: Int, berth: Size = 0) -> Booking {
+  Booking { ..wanted, promised: nights(start, end), previous: [stay(berth, start, end)] }
 }
 
 pub fn in_port(wanted: Booking, last_berth: Size) -> Booking {

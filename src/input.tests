@@ -1,9 +1,7 @@
 import random
+import ./examples { absences_header, berths_header, bookings_header, plan_header }
 import ./spells { csv_text }
 
-const berths_header = "berth,length,beam,draft,holder\n"
-const absences_header = "berth,leaves,returns\n"
-const bookings_header = "booking,boat,arrives,departs,length,beam,draft\n"
 const two_berths = berths_header + "V1,10,3.5,2,\nP1,12,4,2.25,Ada\n"
 
 fn berths_mistake(text: Str) -> Text {
@@ -66,7 +64,8 @@ const berth_columns: List<List<Text>> = [
   ["holder", "", "Ada"],
 ]
 
-// The ticket's rule, for what a cell holds.
+// A cell of several lines is taken for a ditto mark if it begins, spaces aside, with a comma or a
+// line break.
 fn is_ditto(cell: Str) -> Bool {
   first = cell.char_list().first_where(c => c == '\n' or not looks_blank("{c}"))
   cell.contains("\n") and first is some(',' | '\n')
@@ -247,8 +246,6 @@ test "a damaged file is read or refused, and never causes a panic" (position: u8
   _ = read_bookings(bytes.utf8_lossy()) catch _ { return }
 }
 
-const spells_header = "booking,berth,from,to\n"
-
 fn spells_in(text: Str) -> List<Spell> {
   bookings = read_bookings(bookings_header + "Ab 1,Tern,1970-01-02,1970-01-04,9,3,2\n")
   read_previous(text, Marina { berths: read_berths(two_berths), bookings }).map(row => row.spell)
@@ -270,18 +267,18 @@ test "reads a previous plan like the other files, and gives each name one spelli
 }
 
 test "rows that overlap are a mistake for one booking, even one that's gone, but not for two" {
-  text = spells_header + "x,V1,2027-07-03,2027-07-05\ny,V1,2027-07-01,2027-07-09\n"
+  text = plan_header + "x,V1,2027-07-03,2027-07-05\ny,V1,2027-07-01,2027-07-09\n"
   expect spells_mistake(text + "x,P1,2027-07-01,2027-07-03\n") == "none"
   expect spells_mistake(text + "X,{each("V1", "P1")},2027-07-01,2027-07-04\n")
     == "two rows for booking X overlap, on line 4"
 }
 
 test "a previous plan needs its columns, both names and at least a night in each row" {
-  expect spells_mistake(spells_header) == "none"
+  expect spells_mistake(plan_header) == "none"
   expect spells_mistake("booking,berth,from\n") == "there's no column called to, on line 1"
 
   row = each(",V1,2027-07-01,2027-07-02", "1, ,2027-07-01,2027-07-02", "1,V1,2027-07-02,2027-07-02")
-  expect spells_mistake("{spells_header}{row}\n").contains("line 2")
+  expect spells_mistake("{plan_header}{row}\n").contains("line 2")
 }
 
 test "what's saved reads back the same, whatever the names and dates" (name: Text, nights: Nights) {
@@ -301,7 +298,7 @@ fn FileKind.lines(self) -> List<Text> {
     :berths => lines_of(berths_header, n => "V{n},10,3,2,Ada")
     :absences => lines_of(absences_header, n => "P1,2027-0{n}-01,2027-0{n}-02")
     :bookings => lines_of(bookings_header, n => "{n},Tern,2027-07-01,2027-07-02,9,3,1")
-    :plan => lines_of(spells_header, n => "{n},V1,2027-07-01,2027-07-02")
+    :plan => lines_of(plan_header, n => "{n},V1,2027-07-01,2027-07-02")
   }
 }
 

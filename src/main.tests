@@ -4,14 +4,12 @@ import sim
 import server/scenarios {
   CommandResult, check_all_or_nothing, run_command, start_command, write_file,
 }
+import ./examples { berths_header, bookings_header }
 
 const example_berths: [u8] = embed "../example/berths.csv"
 const example_bookings: [u8] = embed "../example/bookings.csv"
 const example_absences: [u8] = embed "../example/absences.csv"
 const example_plan: [u8] = embed "../example/plan.txt"
-
-const berths_header = "berth,length,beam,draft,holder\n"
-const bookings_header = "booking,boat,arrives,departs,length,beam,draft\n"
 
 // Runs a test's commands on a machine that has the example's files.
 fn with_tool(scene: fn()) {

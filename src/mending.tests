@@ -1,16 +1,10 @@
-import ./examples { booking, dimensions, in_port, stay, visitor_berth }
+import ./examples {
+  ample_work, booking, dimensions, in_port, promised, promised_only, stay, visitor_berth,
+}
 import ./marina { Booking, Marina, Measure }
 import ./replan_model { careless_replan, usual_replan }
 import ./replanning
 import ./search_parts { expect_safe, puzzles_of }
-
-const ample_work = 1_000_000_000
-
-// A booking that was promised the berth until `until`.
-fn promised_in(berth: Size, length: Measure, start: Int, until: Int, end: Int) -> Booking {
-  kept = stay(berth, start, until)
-  Booking { ..booking(dimensions(length), start, end), promised: kept.nights, previous: [kept] }
-}
 
 // Each booking's berths, in a marina whose berths have these lengths.
 fn mended_berths(lengths: [Measure], bookings: [Booking]) -> List<List<Size>> {
@@ -25,24 +19,28 @@ fn mended_berths(lengths: [Measure], bookings: [Booking]) -> List<List<Size>> {
 }
 
 test "an extension displaces a boat, which displaces a smaller one" {
-  bookings = [promised_in(0, 20, 0, 2, 4), promised_in(0, 15, 2, 4, 4), promised_in(1, 10, 2, 4, 4)]
+  bookings = [
+    promised(booking(dimensions(20), 0, 4), 2),
+    promised(booking(dimensions(15), 2, 4), 2),
+    promised_only(booking(dimensions(10), 2, 4), 2, 4, berth: 1),
+  ]
 
   expect mended_berths([20, 15, 10], bookings) == [[0], [1], [2]]
 }
 
 test "a boat in port keeps its berth, and the one that comes early goes elsewhere" {
-  early = promised_in(0, 10, 2, 4, 4)
   bookings = [
-    Booking { ..early, nights: stay(0, 0, 4).nights },
-    in_port(promised_in(0, 10, 0, 2, 2), 0),
+    promised_only(booking(dimensions(10), 0, 4), 2, 4),
+    in_port(promised(booking(dimensions(10), 0, 2), 2), 0),
   ]
 
   expect mended_berths([10, 10], bookings) == [[1], [0]]
 }
 
 test "a promised move is saved, if another boat can make way" {
-  moving = Booking { ..promised_in(0, 15, 0, 4, 4), previous: [stay(0, 0, 2), stay(1, 2, 4)] }
-  bookings = [moving, promised_in(0, 10, 2, 4, 4)]
+  wanted = promised(booking(dimensions(15), 0, 4), 4)
+  moving = Booking { ..wanted, previous: [stay(0, 0, 2), stay(1, 2, 4)] }
+  bookings = [moving, promised(booking(dimensions(10), 2, 4), 2)]
   expect mended_berths([15, 15], bookings) == [[0], [1]]
 }
 

@@ -1,5 +1,6 @@
 import ./examples {
-  booking, dimensions, held_berth, in_port, nights, promised, promised_only, stay, visitor_berth,
+  booking, dimensions, held_berth, in_port, nights, placed, promised, promised_only, stay,
+  visitor_berth,
 }
 
 fn sample_marina() -> Marina {
@@ -13,11 +14,6 @@ fn sample_marina() -> Marina {
     ],
     bookings: [booking(dimensions(10), 0, 4), booking(dimensions(10), 1, 3)],
   }
-}
-
-// Each stay is a berth, a start and an end.
-fn placed(stays: [(Int, Int, Int)]) -> Outcome {
-  :placed(stays.map(((berth, start, end)) => Stay { berth, nights: nights(start, end) }))
 }
 
 fn moves_if_accepted(outcomes: [Outcome]) -> Int? {

@@ -1,6 +1,7 @@
 import random
 import ./examples {
-  booking, dimensions, held_berth, in_port, marina_in_rows, nights, small_marina, visitor_berth,
+  ample_work, booking, dimensions, held_berth, in_port, marina_in_rows, nights, small_marina,
+  visitor_berth,
 }
 import ./marina { Booking }
 import ./model
@@ -8,7 +9,6 @@ import ./replan_model { careless_replan }
 import ./row_model
 
 const a_little_work = 1_000_000
-const ample_work = 1_000_000_000_000
 
 test "a visitor moves out of a holder's berth for their return" {
   size = dimensions(10)

@@ -1,12 +1,10 @@
 import random
-import ./examples { last_night, nights }
+import ./examples { ample_work, last_night, nights }
 import ./marina { Booking, berth_during }
 import ./model
 import ./plan { Plan }
 import ./replan_model { Replan, careless_replan, usual_replan }
 import ./spells { to_save }
-
-const ample_work = 1_000_000_000_000
 
 fn berth_on(plan: Plan, index: Size, night: Int) -> Text? {
   plan.marina.berth_name(try berth_during(plan.outcomes[index].stays(), night))
@@ -159,7 +157,7 @@ fn best_score(replan: Replan, plan: Plan) -> (Int, Int) {
   reached.values().min() else panic("there's room")
 }
 
-// The ticket doesn't promise the fewest, so these marinas are fixed.
+// The search needn't always find the fewest changes, so these marinas are fixed and not drawn.
 test "in small marinas, it changes no more bookings than the model needs to" {
   set_time_limit(120s)
   for seed in 0..3_000 {

@@ -1,6 +1,6 @@
 import random
 import ./examples {
-  booking, dimensions, held_berth, in_port, last_night, nights, promised, promised_only,
+  booking, dimensions, held_berth, in_port, last_night, nights, placed, promised, promised_only,
   small_marina, visitor_berth,
 }
 import ./marina { Measure, Stay }
@@ -44,10 +44,6 @@ test "a night isn't full if a berth is empty, or if none is open" {
   expect not passes_alone(12, :no_room([], [nights(0, 2)]))
 }
 
-fn placed(berth: Size, start: Int, end: Int) -> Outcome {
-  :placed([Stay { berth, nights: nights(start, end) }])
-}
-
 fn full(start: Int, end: Int) -> Outcome { :refused(:no_room([], [nights(start, end)])) }
 
 // Berth 0 is 15 long, and berth 1 is 10.
@@ -58,8 +54,8 @@ fn passes(bookings: [Booking], outcomes: [Outcome]) -> Bool {
 
 test "a booking can be turned away for an earlier one, and not for a later one" {
   large = booking(dimensions(15), 0, 2)
-  expect passes([large, large], [placed(0, 0, 2), full(0, 2)])
-  expect not passes([large, large], [full(0, 2), placed(0, 0, 2)])
+  expect passes([large, large], [placed([(0, 0, 2)]), full(0, 2)])
+  expect not passes([large, large], [full(0, 2), placed([(0, 0, 2)])])
   expect not passes([large, large], [full(0, 2), full(0, 2)])
 }
 
@@ -68,8 +64,8 @@ test "earlier bookings go by their step, and then by the file" {
   by_step = [in_port(promised(large, 2), 0), promised(large, 2), in_port(large, 0), large]
   (a, b) = (each(0..4), each(0..4))
   is_a_earlier = min(a, 2) <= min(b, 2)
-  expect passes([by_step[a], by_step[b]], [placed(0, 0, 2), full(0, 2)]) == is_a_earlier
-  expect passes([by_step[a], by_step[b]], [full(0, 2), placed(0, 0, 2)]) == not is_a_earlier
+  expect passes([by_step[a], by_step[b]], [placed([(0, 0, 2)]), full(0, 2)]) == is_a_earlier
+  expect passes([by_step[a], by_step[b]], [full(0, 2), placed([(0, 0, 2)])]) == not is_a_earlier
 }
 
 test "a promised night can't be lost to the extension of an earlier booking" {
@@ -77,36 +73,36 @@ test "a promised night can't be lost to the extension of an earlier booking" {
   second = promised(booking(dimensions(15), 2, 4), 2)
   cut_short: Outcome =
     :cut_short([Stay { berth: 0, nights: nights(0, 2) }], none, :no_room([], [nights(2, 3)]))
-  expect passes([first, second], [cut_short, placed(0, 2, 4)])
-  expect not passes([first, second], [placed(0, 0, 4), full(2, 4)])
+  expect passes([first, second], [cut_short, placed([(0, 2, 4)])])
+  expect not passes([first, second], [placed([(0, 0, 4)]), full(2, 4)])
 }
 
 test "an early night is an extension, and the promised nights after it aren't" {
   early = promised_only(booking(dimensions(15), 0, 4), 2, 4)
   (before, during) = (booking(dimensions(15), 0, 2), booking(dimensions(15), 2, 4))
-  expect passes([during, early], [full(2, 4), placed(0, 0, 4)])
-  expect passes([early, before], [placed(0, 0, 4), full(0, 2)])
-  expect not passes([before, early], [full(0, 2), placed(0, 0, 4)])
-  expect not passes([during, early], [placed(0, 2, 4), full(2, 4)])
+  expect passes([during, early], [full(2, 4), placed([(0, 0, 4)])])
+  expect passes([early, before], [placed([(0, 0, 4)]), full(0, 2)])
+  expect not passes([before, early], [full(0, 2), placed([(0, 0, 4)])])
+  expect not passes([during, early], [placed([(0, 2, 4)]), full(2, 4)])
 }
 
 test "a booking can't be turned away if moving a boat would make room" {
   (small, large) = (booking(dimensions(10), 0, 2), booking(dimensions(15), 0, 2))
-  expect not passes([small, large], [placed(0, 0, 2), full(0, 2)])
-  expect not passes([small, large, small], [placed(0, 0, 2), full(0, 2), placed(1, 0, 2)])
-  expect passes([small, small, large], [placed(0, 0, 2), placed(1, 0, 2), full(0, 2)])
+  expect not passes([small, large], [placed([(0, 0, 2)]), full(0, 2)])
+  expect not passes([small, large, small], [placed([(0, 0, 2)]), full(0, 2), placed([(1, 0, 2)])])
+  expect passes([small, small, large], [placed([(0, 0, 2)]), placed([(1, 0, 2)]), full(0, 2)])
 }
 
 test "a true refusal doesn't let a false one pass on the same night" {
   (small, large) = (booking(dimensions(10), 0, 2), booking(dimensions(15), 0, 2))
-  expect passes([large, large, large], [placed(0, 0, 2), full(0, 2), full(0, 2)])
-  expect not passes([large, large, small], [placed(0, 0, 2), full(0, 2), full(0, 2)])
+  expect passes([large, large, large], [placed([(0, 0, 2)]), full(0, 2), full(0, 2)])
+  expect not passes([large, large, small], [placed([(0, 0, 2)]), full(0, 2), full(0, 2)])
 }
 
 test "every night that's named has to be full, and in the stay" {
   bookings = [booking(dimensions(15), 2, 7), booking(dimensions(15), 0, 6)]
   (start, end) = (each(1, 2, 3), each(5, 6, 7))
-  expect passes(bookings, [placed(0, 2, 7), full(start, end)]) == (start >= 2 and end <= 6)
+  expect passes(bookings, [placed([(0, 2, 7)]), full(start, end)]) == (start >= 2 and end <= 6)
 }
 
 // Serves the bookings in a random order, and arranges each night at random. Those that are left

@@ -1,5 +1,5 @@
-// Planning again, done a night at a time from the previous plan's rows. It's written from the
-// ticket's words, and shares only types with the code that it checks.
+// Planning again, done a night at a time from the previous plan's rows. It follows the rules as
+// README.md words them, and shares only types with the code that it checks.
 import random
 import ./examples { last_night, nights, small_marina }
 import ./marina { Booking, Marina }
