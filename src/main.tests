@@ -4,12 +4,18 @@ import sim
 import server/scenarios {
   CommandResult, check_all_or_nothing, run_command, start_command, write_file,
 }
-import ./examples { berths_header, bookings_header }
+import ./examples { absences_header, berths_header, bookings_header, plan_header }
 
 const example_berths: [u8] = embed "../example/berths.csv"
 const example_bookings: [u8] = embed "../example/bookings.csv"
 const example_absences: [u8] = embed "../example/absences.csv"
 const example_plan: [u8] = embed "../example/plan.txt"
+
+// The berths that most tests choose from.
+const v1 = "V1,10,3.5,1.8,"
+const v2 = "V2,14,4.5,2.4,"
+const p1 = "P1,12,4,2,Ada"
+const a10 = "A10,7.5,2.75,1.0,"
 
 // Runs a test's commands on a machine that has the example's files.
 fn with_tool(scene: fn()) {
@@ -21,10 +27,15 @@ fn with_tool(scene: fn()) {
   })
 }
 
-fn plan_for(berths: Str, bookings: Str) -> Text {
-  write_file("berths", berths_header + berths)
-  write_file("bookings", bookings_header + bookings)
-  run = run_command("berths bookings")
+// Each of these replaces a file with its headings and the rows.
+fn write_berths(rows: [Str]) { write_file("berths", berths_header + rows.join("\n")) }
+fn write_absences(rows: [Str]) { write_file("absences", absences_header + rows.join("\n")) }
+fn write_bookings(rows: [Str]) { write_file("bookings", bookings_header + rows.join("\n")) }
+fn write_plan(rows: [Str]) { write_file("plan", plan_header + rows.join("\n")) }
+
+// The output of a run that has to succeed, with no warning.
+fn printed(arguments: Str) -> Text {
+  run = run_command(arguments)
   expect run.exit_code == 0 and run.stderr == ""
   run.stdout
 }
@@ -45,10 +56,9 @@ test "without absences, no holder's berth is lent" with scenarios {
 
 test "nights without visitors are left out, up to the end of the calendar" with scenarios {
   with_tool(() => {
-    expect plan_for(
-      "V1,10,3,2,\n",
-      "2,Auk,9999-12-30,9999-12-31,9,3,2\n1,Tern,2028-02-29,2028-03-01,10,3,2\n",
-    ) == """
+    write_berths(["V1,10,3,2,"])
+    write_bookings(["2,Auk,9999-12-30,9999-12-31,9,3,2", "1,Tern,2028-02-29,2028-03-01,10,3,2"])
+    expect printed("berths bookings") == """
       Night of Tue 2028-02-29
         V1  Tern (1)  arrives, last night
 
@@ -63,10 +73,12 @@ test "nights without visitors are left out, up to the end of the calendar" with 
 
 test "says in which dimensions a boat is too big" with scenarios {
   with_tool(() => {
-    expect plan_for(
-      "Long,20,3,2,\nWide,10,5,2,\n",
-      "1,Cat,2027-07-01,2027-07-02,15,4,2\n2,Ark,2027-07-01,2027-07-02,20,5.25,2.001\n",
-    ) == """
+    write_berths(["Long,20,3,2,", "Wide,10,5,2,"])
+    write_bookings([
+      "1,Cat,2027-07-01,2027-07-02,15,4,2",
+      "2,Ark,2027-07-01,2027-07-02,20,5.25,2.001",
+    ])
+    expect printed("berths bookings") == """
       Not placed
         Cat (1), arriving 2027-07-01 and departing 2027-07-02
           No one berth is long, wide and deep enough for it.
@@ -82,15 +94,22 @@ test "says in which dimensions a boat is too big" with scenarios {
 
 test "no bookings, or no berths" with scenarios {
   with_tool(() => {
-    expect plan_for("V1,10,3,2,\n", "") == "Placed 0 of 0 bookings, with 0 moves.\n"
-    expect plan_for("", "1,Tern,2027-07-01,2027-07-02,9,3,2\n").contains("There are no berths.")
+    write_berths(["V1,10,3,2,"])
+    write_bookings([])
+    expect printed("berths bookings") == "Placed 0 of 0 bookings, with 0 moves.\n"
+
+    write_berths([])
+    write_bookings(["1,Tern,2027-07-01,2027-07-02,9,3,2"])
+    expect printed("berths bookings").contains("There are no berths.")
   })
 }
 
 test "a boat's name can't send codes to the terminal" with scenarios {
   with_tool(() => {
-    row = ",\u{1b}[2J,2027-07-01,2027-07-02,9,3,2\n"
-    expect not plan_for("V1,10,3,2,\n", "1{row}2{row}").contains("\u{1b}")
+    row = ",\u{1b}[2J,2027-07-01,2027-07-02,9,3,2"
+    write_berths(["V1,10,3,2,"])
+    write_bookings(["1{row}", "2{row}"])
+    expect not printed("berths bookings").contains("\u{1b}")
   })
 }
 
@@ -109,7 +128,7 @@ test "a bad file or option gives exit code 2, and no plan" with scenarios {
 
 test "a second file of absences is refused, and doesn't hide the first" with scenarios {
   with_tool(() => {
-    write_file("more", "berth,leaves,returns\nP2,2027-08-01,2027-08-03\n")
+    write_file("more", absences_header + "P2,2027-08-01,2027-08-03\n")
     run = run_command("berths bookings --absences absences --absences more")
     expect run.exit_code == 2 and run.stdout == ""
     expect run.stderr.contains("--absences was given twice")
@@ -126,10 +145,13 @@ test "a reader that goes away ends the tool with 141" with scenarios {
 
 test "warns in the plan and on standard error if the search is cut short" with scenarios {
   with_tool(() => {
-    berths = "Long,20,3,2,\nWide,10,6,2,\n"
-    bookings = "1,Tern,2027-07-01,2027-07-03,9,3,2\n2,Eel,2027-07-01,2027-07-02,20,3,2\n"
-      + "3,Cat,2027-07-02,2027-07-03,10,6,2\n"
-    expect plan_for(berths, bookings)
+    write_berths(["Long,20,3,2,", "Wide,10,6,2,"])
+    write_bookings([
+      "1,Tern,2027-07-01,2027-07-03,9,3,2",
+      "2,Eel,2027-07-01,2027-07-02,20,3,2",
+      "3,Cat,2027-07-02,2027-07-03,10,6,2",
+    ])
+    expect printed("berths bookings")
       .ends_with("with 1 move.\nNo plan for the placed bookings has fewer moves.\n")
 
     run = run_command("berths bookings --effort 0")
@@ -174,7 +196,7 @@ test "a plan that can't be saved gives exit code 3, and isn't printed" with scen
   })
 }
 
-const old_plan = "booking,berth,from,to\n101,V2,2027-07-01,2027-07-02\n"
+const old_plan = plan_header + "101,V2,2027-07-01,2027-07-02\n"
 const carrying_on = "--previous plan --today 2027-07-01"
 
 test "a run that fails leaves the saved plan as it was" with scenarios {
@@ -213,43 +235,16 @@ test "the plan isn't saved over the berths, the bookings or the absences" with s
   })
 }
 
-fn printed(arguments: Str) -> Text {
-  run = run_command(arguments)
-  expect run.exit_code == 0 and run.stderr == ""
-  run.stdout
-}
-
 test "carries on from a saved plan, and saves over it" with scenarios {
   with_tool(() => {
-    write_file(
-      "berths.csv",
-      """
-        berth,length,beam,draft,holder
-        V1,10,3.5,1.8,
-        V2,14,4.5,2.4,
-        """,
-    )
-    write_file(
-      "bookings.csv",
-      """
-        booking,boat,arrives,departs,length,beam,draft
-        1,Tern,2027-07-01,2027-07-03,9,3,1.5
-        2,Skua,2027-07-02,2027-07-06,9,3,1.5
-        3,Petrel,2027-07-01,2027-07-02,13,4.2,2.1
-        """,
-    )
-    write_file(
-      "later.csv",
-      """
-        booking,boat,arrives,departs,length,beam,draft
-        1,Tern,2027-07-01,2027-07-03,9,3,1.5
-        2,Skua,2027-07-02,2027-07-06,9,3,1.5
-        3,Petrel,2027-07-01,2027-07-02,13,4.2,2.1
-        4,Puffin,2027-07-03,2027-07-05,13,4.2,2.1
-        """,
-    )
-
-    expect printed("berths.csv bookings.csv --save plan.csv") == """
+    write_berths([v1, v2])
+    bookings: List<Str> = [
+      "1,Tern,2027-07-01,2027-07-03,9,3,1.5",
+      "2,Skua,2027-07-02,2027-07-06,9,3,1.5",
+      "3,Petrel,2027-07-01,2027-07-02,13,4.2,2.1",
+    ]
+    write_bookings(bookings)
+    expect printed("berths bookings --save plan") == """
       Night of Thu 2027-07-01
         V1  Tern (1)    arrives
         V2  Petrel (3)  arrives, last night
@@ -271,53 +266,38 @@ test "carries on from a saved plan, and saves over it" with scenarios {
 
       """
 
-    expect printed("berths.csv later.csv --previous plan.csv --today 2027-07-03 --save plan.csv")
-      == """
-        Night of Sat 2027-07-03
-          V1  Skua (2)    MOVES from V2
-          V2  Puffin (4)  arrives
+    nights_and_moves = """
+      Night of Sat 2027-07-03
+        V1  Skua (2)    MOVES from V2
+        V2  Puffin (4)  arrives
 
-        Night of Sun 2027-07-04
-          V1  Skua (2)
-          V2  Puffin (4)  last night
+      Night of Sun 2027-07-04
+        V1  Skua (2)
+        V2  Puffin (4)  last night
 
-        Night of Mon 2027-07-05
-          V1  Skua (2)  last night
+      Night of Mon 2027-07-05
+        V1  Skua (2)  last night
 
-        Moves
-          Sat 2027-07-03  Skua (2)  from V2 to V1
+      Moves
+        Sat 2027-07-03  Skua (2)  from V2 to V1
+      """
+    changes = """
+      Changes
+        Sat 2027-07-03  Skua (2)    was V2, now V1
+        Sat 2027-07-03  Puffin (4)  was not placed, now V2
+      """
+    summary = """
+      Placed 2 of 2 bookings, with 1 move.
+      No plan for the placed bookings has fewer moves.
+      """
 
-        Changes
-          Sat 2027-07-03  Skua (2)    was V2, now V1
-          Sat 2027-07-03  Puffin (4)  was not placed, now V2
+    // The second run carries on from what the first saved, and so has no changes.
+    write_bookings(bookings + ["4,Puffin,2027-07-03,2027-07-05,13,4.2,2.1"])
+    again = "berths bookings --previous plan --today 2027-07-03 --save plan"
+    expect printed(again) == "{nights_and_moves}\n\n{changes}\n\n{summary}\n"
+    expect printed(again) == "{nights_and_moves}\n\n{summary}\n"
 
-        Placed 2 of 2 bookings, with 1 move.
-        No plan for the placed bookings has fewer moves.
-
-        """
-
-    expect printed("berths.csv later.csv --previous plan.csv --today 2027-07-03 --save plan.csv")
-      == """
-        Night of Sat 2027-07-03
-          V1  Skua (2)    MOVES from V2
-          V2  Puffin (4)  arrives
-
-        Night of Sun 2027-07-04
-          V1  Skua (2)
-          V2  Puffin (4)  last night
-
-        Night of Mon 2027-07-05
-          V1  Skua (2)  last night
-
-        Moves
-          Sat 2027-07-03  Skua (2)  from V2 to V1
-
-        Placed 2 of 2 bookings, with 1 move.
-        No plan for the placed bookings has fewer moves.
-
-        """
-
-    expect scenarios.read_file("plan.csv") == """
+    expect scenarios.read_file("plan") == """
       booking,berth,from,to
       1,V1,2027-07-01,2027-07-03
       3,V2,2027-07-01,2027-07-02
@@ -331,35 +311,21 @@ test "carries on from a saved plan, and saves over it" with scenarios {
 
 test "a promise outranks a new booking, and one that's overdue is refused" with scenarios {
   with_tool(() => {
-    write_file(
-      "berths.csv",
-      """
-        berth,length,beam,draft,holder
-        V1,10,3.5,1.8,
-        """,
-    )
-    write_file(
-      "bookings.csv",
-      """
-        booking,boat,arrives,departs,length,beam,draft
-        2,Skua,2027-07-04,2027-07-07,9,3,1.5
-        3,Petrel,2027-07-06,2027-07-08,9,3,1.5
-        4,Puffin,2027-07-01,2027-07-03,9,3,1.5
-        5,Auk,2027-07-02,2027-07-05,9,3,1.5
-        6,Fulmar,2027-07-04,2027-07-05,9,3,1.5
-        """,
-    )
-    write_file(
-      "plan.csv",
-      """
-        booking,berth,from,to
-        4,V1,2027-07-01,2027-07-03
-        1,V1,2027-07-03,2027-07-06
-        3,V1,2027-07-06,2027-07-08
-        """,
-    )
+    write_berths([v1])
+    write_bookings([
+      "2,Skua,2027-07-04,2027-07-07,9,3,1.5",
+      "3,Petrel,2027-07-06,2027-07-08,9,3,1.5",
+      "4,Puffin,2027-07-01,2027-07-03,9,3,1.5",
+      "5,Auk,2027-07-02,2027-07-05,9,3,1.5",
+      "6,Fulmar,2027-07-04,2027-07-05,9,3,1.5",
+    ])
+    write_plan([
+      "4,V1,2027-07-01,2027-07-03",
+      "1,V1,2027-07-03,2027-07-06",
+      "3,V1,2027-07-06,2027-07-08",
+    ])
 
-    expect printed("berths.csv bookings.csv --previous plan.csv --today 2027-07-03") == """
+    expect printed("berths bookings --previous plan --today 2027-07-03") == """
       Night of Sun 2027-07-04
         V1  Fulmar (6)  arrives, last night
 
@@ -389,36 +355,21 @@ test "a promise outranks a new booking, and one that's overdue is refused" with 
 
 test "an extension gives way to promised nights" with scenarios {
   with_tool(() => {
-    write_file(
-      "berths.csv",
-      """
-        berth,length,beam,draft,holder
-        V1,10,3.5,1.8,
-        V2,14,4.5,2.4,
-        """,
-    )
-    write_file(
-      "bookings.csv",
-      """
-        booking,boat,arrives,departs,length,beam,draft
-        1,Tern,2027-07-01,2027-07-07,9,3,1.5
-        2,Skua,2027-07-01,2027-07-04,13,4.2,2.1
-        3,Petrel,2027-07-05,2027-07-06,9,3,1.5
-        4,Puffin,2027-07-03,2027-07-06,13,4.2,2.1
-        """,
-    )
-    write_file(
-      "plan.csv",
-      """
-        booking,berth,from,to
-        1,V1,2027-07-01,2027-07-03
-        2,V2,2027-07-01,2027-07-03
-        4,V2,2027-07-03,2027-07-06
-        3,V1,2027-07-05,2027-07-06
-        """,
-    )
+    write_berths([v1, v2])
+    write_bookings([
+      "1,Tern,2027-07-01,2027-07-07,9,3,1.5",
+      "2,Skua,2027-07-01,2027-07-04,13,4.2,2.1",
+      "3,Petrel,2027-07-05,2027-07-06,9,3,1.5",
+      "4,Puffin,2027-07-03,2027-07-06,13,4.2,2.1",
+    ])
+    write_plan([
+      "1,V1,2027-07-01,2027-07-03",
+      "2,V2,2027-07-01,2027-07-03",
+      "4,V2,2027-07-03,2027-07-06",
+      "3,V1,2027-07-05,2027-07-06",
+    ])
 
-    expect printed("berths.csv bookings.csv --previous plan.csv --today 2027-07-03") == """
+    expect printed("berths bookings --previous plan --today 2027-07-03") == """
       Night of Sat 2027-07-03
         V1  Tern (1)
         V2  Puffin (4)  arrives
@@ -450,43 +401,20 @@ test "an extension gives way to promised nights" with scenarios {
 
 test "a berth that's gone, and a holder who returns early" with scenarios {
   with_tool(() => {
-    write_file(
-      "berths.csv",
-      """
-        berth,length,beam,draft,holder
-        V1,10,3.5,1.8,
-        P1,12,4,2,Ada
-        """,
-    )
-    write_file(
-      "absences.csv",
-      """
-        berth,leaves,returns
-        P1,2027-07-01,2027-07-05
-        """,
-    )
-    write_file(
-      "bookings.csv",
-      """
-        booking,boat,arrives,departs,length,beam,draft
-        1,Tern,2027-07-04,2027-07-06,11,3.8,1.9
-        2,Skua,2027-07-01,2027-07-07,11,3.8,1.9
-        3,Petrel,2027-07-02,2027-07-04,9,3,1.5
-        """,
-    )
-    write_file(
-      "plan.csv",
-      """
-        booking,berth,from,to
-        2,P1,2027-07-01,2027-07-07
-        3,V9,2027-07-02,2027-07-04
-        1,V9,2027-07-04,2027-07-06
-        """,
-    )
+    write_berths([v1, p1])
+    write_absences(["P1,2027-07-01,2027-07-05"])
+    write_bookings([
+      "1,Tern,2027-07-04,2027-07-06,11,3.8,1.9",
+      "2,Skua,2027-07-01,2027-07-07,11,3.8,1.9",
+      "3,Petrel,2027-07-02,2027-07-04,9,3,1.5",
+    ])
+    write_plan([
+      "2,P1,2027-07-01,2027-07-07",
+      "3,V9,2027-07-02,2027-07-04",
+      "1,V9,2027-07-04,2027-07-06",
+    ])
 
-    expect printed(
-      "berths.csv bookings.csv --absences absences.csv --previous plan.csv --today 2027-07-03"
-    ) == """
+    expect printed("berths bookings --absences absences --previous plan --today 2027-07-03") == """
       Night of Sat 2027-07-03
         V1  Petrel (3)  MOVES from V9, last night
         P1  Skua (2)    lent by Ada
@@ -520,38 +448,22 @@ test "a berth that's gone, and a holder who returns early" with scenarios {
 
 test "changes a promised berth to save a move, and no more than it has to" with scenarios {
   with_tool(() => {
-    write_file(
-      "berths.csv",
-      """
-        berth,length,beam,draft,holder
-        A1,10,3.5,1.8,
-        A2,10,3.5,1.8,
-        A3,10,3.5,1.8,
-        """,
-    )
-    write_file(
-      "bookings.csv",
-      """
-        booking,boat,arrives,departs,length,beam,draft
-        1,Tern,2027-07-01,2027-07-07,9,3,1.5
-        2,Skua,2027-07-01,2027-07-04,9,3,1.5
-        3,Petrel,2027-07-05,2027-07-06,9,3,1.5
-        4,Puffin,2027-07-03,2027-07-07,9,3,1.5
-        5,Auk,2027-07-07,2027-07-08,9,3,1.5
-        """,
-    )
-    write_file(
-      "plan.csv",
-      """
-        booking,berth,from,to
-        1,A3,2027-07-01,2027-07-07
-        2,A1,2027-07-01,2027-07-04
-        3,A2,2027-07-05,2027-07-06
-        5,A2,2027-07-07,2027-07-08
-        """,
-    )
+    write_berths(["A1,10,3.5,1.8,", "A2,10,3.5,1.8,", "A3,10,3.5,1.8,"])
+    write_bookings([
+      "1,Tern,2027-07-01,2027-07-07,9,3,1.5",
+      "2,Skua,2027-07-01,2027-07-04,9,3,1.5",
+      "3,Petrel,2027-07-05,2027-07-06,9,3,1.5",
+      "4,Puffin,2027-07-03,2027-07-07,9,3,1.5",
+      "5,Auk,2027-07-07,2027-07-08,9,3,1.5",
+    ])
+    write_plan([
+      "1,A3,2027-07-01,2027-07-07",
+      "2,A1,2027-07-01,2027-07-04",
+      "3,A2,2027-07-05,2027-07-06",
+      "5,A2,2027-07-07,2027-07-08",
+    ])
 
-    expect printed("berths.csv bookings.csv --previous plan.csv --today 2027-07-03") == """
+    expect printed("berths bookings --previous plan --today 2027-07-03") == """
       Night of Sat 2027-07-03
         A1  Skua (2)    last night
         A2  Puffin (4)  arrives
@@ -585,21 +497,21 @@ test "changes a promised berth to save a move, and no more than it has to" with 
 
 test "rows of the previous plan that overlap for one booking are a mistake" with scenarios {
   with_tool(() => {
-    rows = "booking,berth,from,to\n1,V1,2027-07-01,2027-07-04\n1,V2,2027-07-03,2027-07-05\n"
-    write_file("plan.csv", rows)
-    run = run_command("berths bookings --previous plan.csv --today 2027-07-02 --save plan.csv")
+    rows = plan_header + "1,V1,2027-07-01,2027-07-04\n1,V2,2027-07-03,2027-07-05\n"
+    write_file("plan", rows)
+    run = run_command("berths bookings --previous plan --today 2027-07-02 --save plan")
     expect run == CommandResult {
       exit_code: 2,
-      stderr: "berth-planner: plan.csv: two rows for booking 1 overlap, on line 3\n",
+      stderr: "berth-planner: plan: two rows for booking 1 overlap, on line 3\n",
     }
 
-    expect scenarios.read_file("plan.csv") == rows
+    expect scenarios.read_file("plan") == rows
   })
 }
 
 test "--previous and --today need each other, a file and a real date" with scenarios {
   with_tool(() => {
-    write_file("plan", "booking,berth,from,to\n")
+    write_plan([])
     options = each(
       "--previous plan",
       "--today 2027-07-02",
@@ -626,17 +538,13 @@ test "today may be at either end of the calendar" with scenarios {
 
 test "names from a previous plan can't send codes to the terminal either" with scenarios {
   with_tool(() => {
-    write_file("berths", berths_header + "V1,10,3,2,\n")
-    write_file(
-      "bookings",
-      bookings_header
-        + "1,\u{1b}[2J,2027-07-01,2027-07-09,9,3,2\n2,Auk,2027-07-04,2027-07-05,9,3,2",
-    )
-    write_file(
-      "plan",
-      "booking,berth,from,to\n1,\u{1b}[2J,2027-07-01,2027-07-04\n2,V1,2027-07-04,2027-07-05\n"
-        + "\u{1b}[2J,\u{1b}[2J,2027-07-04,2027-07-05",
-    )
+    write_berths(["V1,10,3,2,"])
+    write_bookings(["1,\u{1b}[2J,2027-07-01,2027-07-09,9,3,2", "2,Auk,2027-07-04,2027-07-05,9,3,2"])
+    write_plan([
+      "1,\u{1b}[2J,2027-07-01,2027-07-04",
+      "2,V1,2027-07-04,2027-07-05",
+      "\u{1b}[2J,\u{1b}[2J,2027-07-04,2027-07-05",
+    ])
 
     text = printed("berths bookings --previous plan --today 2027-07-02")
     expect text.contains("Changes") and text.contains("Cut short") and not text.contains("\u{1b}")
@@ -646,27 +554,15 @@ test "names from a previous plan can't send codes to the terminal either" with s
 
 test "--free lists a berth whose visitor leaves that day, until the next arrives" with scenarios {
   with_tool(() => {
-    write_file(
-      "berths.csv",
-      """
-        berth,length,beam,draft,holder
-        V1,10,3.5,1.8,
-        V2,14,4.5,2.4,
-        A10,7.5,2.75,1.0,
-        """,
-    )
-    write_file(
-      "bookings.csv",
-      """
-        booking,boat,arrives,departs,length,beam,draft
-        1,Tern,2027-07-01,2027-07-03,9,3,1.5
-        2,Skua,2027-07-01,2027-07-02,13,4.2,2.1
-        3,Petrel,2027-07-06,2027-07-07,13,4.2,2.1
-        4,Puffin,2027-07-04,2027-07-05,13,4.2,2.1
-        """,
-    )
+    write_berths([v1, v2, a10])
+    write_bookings([
+      "1,Tern,2027-07-01,2027-07-03,9,3,1.5",
+      "2,Skua,2027-07-01,2027-07-02,13,4.2,2.1",
+      "3,Petrel,2027-07-06,2027-07-07,13,4.2,2.1",
+      "4,Puffin,2027-07-04,2027-07-05,13,4.2,2.1",
+    ])
 
-    expect printed("berths.csv bookings.csv --free 2027-07-02") == """
+    expect printed("berths bookings --free 2027-07-02") == """
       Night of Thu 2027-07-01
         V1  Tern (1)  arrives
         V2  Skua (2)  arrives, last night
@@ -692,23 +588,10 @@ test "--free lists a berth whose visitor leaves that day, until the next arrives
 
 test "--free says when no berth is free, after the other sections" with scenarios {
   with_tool(() => {
-    write_file(
-      "berths.csv",
-      """
-        berth,length,beam,draft,holder
-        V1,10,3.5,1.8,
-        """,
-    )
-    write_file(
-      "bookings.csv",
-      """
-        booking,boat,arrives,departs,length,beam,draft
-        1,Tern,2027-07-01,2027-07-03,9,3,1.5
-        2,Skua,2027-07-02,2027-07-04,9,3,1.5
-        """,
-    )
+    write_berths([v1])
+    write_bookings(["1,Tern,2027-07-01,2027-07-03,9,3,1.5", "2,Skua,2027-07-02,2027-07-04,9,3,1.5"])
 
-    expect printed("berths.csv bookings.csv --free 2027-07-01") == """
+    expect printed("berths bookings --free 2027-07-01") == """
       Night of Thu 2027-07-01
         V1  Tern (1)  arrives
 
@@ -731,31 +614,14 @@ test "--free says when no berth is free, after the other sections" with scenario
 test "--free lists a holder's berth while they're away, even before the first booking"
     with scenarios {
   with_tool(() => {
-    write_file(
-      "berths.csv",
-      """
-        berth,length,beam,draft,holder
-        V1,10,3.5,1.8,
-        P1,12,4,2,Ada
-        """,
-    )
-    write_file(
-      "absences.csv",
-      """
-        berth,leaves,returns
-        P1,2027-06-26,2027-07-21
-        """,
-    )
-    write_file(
-      "bookings.csv",
-      """
-        booking,boat,arrives,departs,length,beam,draft
-        1,Tern,2027-07-03,2027-07-05,11,3.8,1.9
-        2,Skua,2027-07-04,2027-07-05,9,3,1.5
-        """,
-    )
+    write_berths([v1, p1])
+    write_absences(["P1,2027-06-26,2027-07-21"])
+    write_bookings([
+      "1,Tern,2027-07-03,2027-07-05,11,3.8,1.9",
+      "2,Skua,2027-07-04,2027-07-05,9,3,1.5",
+    ])
 
-    expect printed("berths.csv bookings.csv --absences absences.csv --free 2027-07-01") == """
+    expect printed("berths bookings --absences absences --free 2027-07-01") == """
       Night of Sat 2027-07-03
         P1  Tern (1)  arrives, lent by Ada
 
@@ -775,22 +641,10 @@ test "--free lists a holder's berth while they're away, even before the first bo
 
 test "--free keeps the order of the berths file, and needs no bookings" with scenarios {
   with_tool(() => {
-    write_file(
-      "berths.csv",
-      """
-        berth,length,beam,draft,holder
-        V2,14,4.5,2.4,
-        V1,10,3.5,1.8,
-        """,
-    )
-    write_file(
-      "bookings.csv",
-      """
-        booking,boat,arrives,departs,length,beam,draft
-        """,
-    )
+    write_berths([v2, v1])
+    write_bookings([])
 
-    expect printed("berths.csv bookings.csv --free 2027-07-10") == """
+    expect printed("berths bookings --free 2027-07-10") == """
       Free on the night of Sat 2027-07-10
         V2  14 x 4.5 x 2.4  no limit
         V1  10 x 3.5 x 1.8  no limit
@@ -803,34 +657,14 @@ test "--free keeps the order of the berths file, and needs no bookings" with sce
 
 test "--free goes by the new plan, and not the previous one" with scenarios {
   with_tool(() => {
-    write_file(
-      "berths.csv",
-      """
-        berth,length,beam,draft,holder
-        V1,10,3.5,1.8,
-        V2,14,4.5,2.4,
-        A10,7.5,2.75,1.0,
-        """,
-    )
-    write_file(
-      "bookings.csv",
-      """
-        booking,boat,arrives,departs,length,beam,draft
-        1,Tern,2027-07-01,2027-07-05,9,3,1.5
-        2,Skua,2027-07-03,2027-07-04,13,4.2,2.1
-        """,
-    )
-    write_file(
-      "plan.csv",
-      """
-        booking,berth,from,to
-        1,V2,2027-07-01,2027-07-05
-        """,
-    )
+    write_berths([v1, v2, a10])
+    write_bookings([
+      "1,Tern,2027-07-01,2027-07-05,9,3,1.5",
+      "2,Skua,2027-07-03,2027-07-04,13,4.2,2.1",
+    ])
+    write_plan(["1,V2,2027-07-01,2027-07-05"])
 
-    expect printed(
-      "berths.csv bookings.csv --previous plan.csv --today 2027-07-03 --free 2027-07-04"
-    ) == """
+    expect printed("berths bookings --previous plan --today 2027-07-03 --free 2027-07-04") == """
       Night of Sat 2027-07-03
         V1  Tern (1)  MOVES from V2
         V2  Skua (2)  arrives, last night
@@ -858,7 +692,7 @@ test "--free goes by the new plan, and not the previous one" with scenarios {
 
 test "--free gives a holder's return as the day to leave by" with scenarios {
   with_tool(() => {
-    write_file("bookings", bookings_header)
+    write_bookings([])
     expect printed("berths bookings --absences absences --free 2027-07-02") == """
       Free on the night of Fri 2027-07-02
         V1  10 x 3.5 x 1.8  no limit
@@ -874,8 +708,7 @@ test "--free gives a holder's return as the day to leave by" with scenarios {
 
 test "--free needs a real date that isn't before --today" with scenarios {
   with_tool(() => {
-    rows = "booking,berth,from,to\n"
-    write_file("plan", rows)
+    write_file("plan", plan_header)
     options = each(
       "--free 2027-06-31",
       "--free tonight",
@@ -885,7 +718,7 @@ test "--free needs a real date that isn't before --today" with scenarios {
 
     run = run_command("berths bookings --save plan {options}")
     expect run.exit_code == 2 and run.stdout == "" and run.stderr.lines()[0].contains("--free")
-    expect scenarios.read_file("plan") == rows
+    expect scenarios.read_file("plan") == plan_header
   })
 }
 
@@ -906,8 +739,8 @@ test "--free changes nothing else that's printed or saved" with scenarios {
 
 test "--free may be at either end of the calendar" with scenarios {
   with_tool(() => {
-    write_file("berths", berths_header + "V1,100,3,0.125,\n")
-    write_file("bookings", bookings_header + "1,Auk,9999-12-30,9999-12-31,9,3,0.1\n")
+    write_berths(["V1,100,3,0.125,"])
+    write_bookings(["1,Auk,9999-12-30,9999-12-31,9,3,0.1"])
     expect printed("berths bookings --free 0000-01-01")
       .contains("Sat 0000-01-01\n  V1  100 x 3 x 0.125  leave by 9999-12-30\n\n")
     expect printed("berths bookings --free 9999-12-31")
@@ -917,7 +750,7 @@ test "--free may be at either end of the calendar" with scenarios {
 
 test "a free berth's name can't send codes to the terminal" with scenarios {
   with_tool(() => {
-    write_file("berths", berths_header + "\u{1b}[2J,1,1,1,\n")
+    write_berths(["\u{1b}[2J,1,1,1,"])
     text = printed("berths bookings --free 2027-07-01")
     expect text.contains("no limit") and not text.contains("\u{1b}")
   })
@@ -925,32 +758,15 @@ test "a free berth's name can't send codes to the terminal" with scenarios {
 
 test "a boat that can't come early keeps its promised nights" with scenarios {
   with_tool(() => {
-    write_file(
-      "berths.csv",
-      """
-        berth,length,beam,draft,holder
-        V1,10,3.5,1.8,
-        """,
-    )
-    write_file(
-      "bookings.csv",
-      """
-        booking,boat,arrives,departs,length,beam,draft
-        1,Tern,2027-07-02,2027-07-06,9,3,1.5
-        2,Skua,2027-07-02,2027-07-03,9,3,1.5
-        5,Auk,2027-07-04,2027-07-05,9,3,1.5
-        """,
-    )
-    write_file(
-      "plan.csv",
-      """
-        booking,berth,from,to
-        2,V1,2027-07-02,2027-07-03
-        1,V1,2027-07-03,2027-07-06
-        """,
-    )
+    write_berths([v1])
+    write_bookings([
+      "1,Tern,2027-07-02,2027-07-06,9,3,1.5",
+      "2,Skua,2027-07-02,2027-07-03,9,3,1.5",
+      "5,Auk,2027-07-04,2027-07-05,9,3,1.5",
+    ])
+    write_plan(["2,V1,2027-07-02,2027-07-03", "1,V1,2027-07-03,2027-07-06"])
 
-    expect printed("berths.csv bookings.csv --previous plan.csv --today 2027-07-01") == """
+    expect printed("berths bookings --previous plan --today 2027-07-01") == """
       Night of Fri 2027-07-02
         V1  Skua (2)  arrives, last night
 
@@ -979,41 +795,17 @@ test "a boat that can't come early keeps its promised nights" with scenarios {
 
 test "early nights are granted backwards, and a stay can be cut short at both ends" with scenarios {
   with_tool(() => {
-    write_file(
-      "berths.csv",
-      """
-        berth,length,beam,draft,holder
-        P1,12,4,2,Ada
-        """,
-    )
-    write_file(
-      "absences.csv",
-      """
-        berth,leaves,returns
-        P1,2027-07-01,2027-07-07
-        """,
-    )
-    write_file(
-      "bookings.csv",
-      """
-        booking,boat,arrives,departs,length,beam,draft
-        5,Auk,2027-07-02,2027-07-03,9,3,1.5
-        1,Tern,2027-07-01,2027-07-08,9,3,1.5
-        3,Petrel,2027-07-03,2027-07-04,9,3,1.5
-        4,Puffin,2027-07-01,2027-07-02,9,3,1.5
-        """,
-    )
-    write_file(
-      "plan.csv",
-      """
-        booking,berth,from,to
-        1,P1,2027-07-05,2027-07-06
-        """,
-    )
+    write_berths([p1])
+    write_absences(["P1,2027-07-01,2027-07-07"])
+    write_bookings([
+      "5,Auk,2027-07-02,2027-07-03,9,3,1.5",
+      "1,Tern,2027-07-01,2027-07-08,9,3,1.5",
+      "3,Petrel,2027-07-03,2027-07-04,9,3,1.5",
+      "4,Puffin,2027-07-01,2027-07-02,9,3,1.5",
+    ])
+    write_plan(["1,P1,2027-07-05,2027-07-06"])
 
-    expect printed(
-      "berths.csv bookings.csv --absences absences.csv --previous plan.csv --today 2027-07-01"
-    ) == """
+    expect printed("berths bookings --absences absences --previous plan --today 2027-07-01") == """
       Night of Thu 2027-07-01
         P1  Puffin (4)  arrives, last night, lent by Ada
 
@@ -1056,42 +848,16 @@ test "early nights are granted backwards, and a stay can be cut short at both en
 test "a boat that was due before today may come early, but not if its promise has no room"
     with scenarios {
   with_tool(() => {
-    write_file(
-      "berths.csv",
-      """
-        berth,length,beam,draft,holder
-        V1,10,3.5,1.8,
-        P1,12,4,2,Ada
-        """,
-    )
-    write_file(
-      "absences.csv",
-      """
-        berth,leaves,returns
-        P1,2027-07-01,2027-07-04
-        """,
-    )
-    write_file(
-      "bookings.csv",
-      """
-        booking,boat,arrives,departs,length,beam,draft
-        1,Tern,2027-07-01,2027-07-04,9,3,1.5
-        2,Skua,2027-07-03,2027-07-05,11,3.8,1.9
-        3,Petrel,2027-07-02,2027-07-03,11,3.8,1.9
-        """,
-    )
-    write_file(
-      "plan.csv",
-      """
-        booking,berth,from,to
-        1,V1,2027-07-03,2027-07-04
-        2,P1,2027-07-04,2027-07-05
-        """,
-    )
+    write_berths([v1, p1])
+    write_absences(["P1,2027-07-01,2027-07-04"])
+    write_bookings([
+      "1,Tern,2027-07-01,2027-07-04,9,3,1.5",
+      "2,Skua,2027-07-03,2027-07-05,11,3.8,1.9",
+      "3,Petrel,2027-07-02,2027-07-03,11,3.8,1.9",
+    ])
+    write_plan(["1,V1,2027-07-03,2027-07-04", "2,P1,2027-07-04,2027-07-05"])
 
-    expect printed(
-      "berths.csv bookings.csv --absences absences.csv --previous plan.csv --today 2027-07-02"
-    ) == """
+    expect printed("berths bookings --absences absences --previous plan --today 2027-07-02") == """
       Night of Fri 2027-07-02
         V1  Tern (1)    arrives
         P1  Petrel (3)  arrives, last night, lent by Ada
@@ -1119,7 +885,7 @@ const refusal_to_replace = "berth-planner: plan already has something in it. Giv
 
 test "forgetting --previous doesn't overwrite the season" with scenarios {
   with_tool(() => {
-    rows = "booking,berth,from,to\n1,V1,2027-07-01,2027-07-02\n"
+    rows = plan_header + "1,V1,2027-07-01,2027-07-02\n"
     write_file("plan", rows)
     expect run_command("berths bookings --save plan")
       == CommandResult { exit_code: 2, stderr: refusal_to_replace }
@@ -1192,7 +958,7 @@ test "ditto marks don't swallow a booking, or give it another's dates" with scen
 
 test "a note may run over several lines, and a boat that has room comes early" with scenarios {
   with_tool(() => {
-    write_file("berths", berths_header + "V1,10,3.5,1.8,\n")
+    write_berths([v1])
     write_file(
       "bookings",
       """
@@ -1202,7 +968,7 @@ test "a note may run over several lines, and a boat that has room comes early" w
         2,Skua,2027-07-02,2027-07-06,9,3,1.5,
         """,
     )
-    write_file("plan", "booking,berth,from,to\n2,V1,2027-07-03,2027-07-06\n")
+    write_plan(["2,V1,2027-07-03,2027-07-06"])
 
     expect printed("berths bookings --previous plan --today 2027-07-01") == """
       Night of Fri 2027-07-02
@@ -1233,18 +999,14 @@ test "a note may run over several lines, and a boat that has room comes early" w
 test "rows of the previous plan whose booking is missing are listed, and their berths are freed"
     with scenarios {
   with_tool(() => {
-    write_file("berths", berths_header + "V1,10,3.5,1.8,\nV2,14,4.5,2.4,\n")
-    write_file("bookings", bookings_header + "007,Tern,2027-07-01,2027-07-05,9,3,1.5\n")
-    write_file(
-      "plan",
-      """
-        booking,berth,from,to
-        7,V1,2027-07-01,2027-07-05
-        12,V2,2027-07-01,2027-07-02
-        30,V2,2027-07-03,2027-07-05
-        30,V1,2027-07-05,2027-07-07
-        """,
-    )
+    write_berths([v1, v2])
+    write_bookings(["007,Tern,2027-07-01,2027-07-05,9,3,1.5"])
+    write_plan([
+      "7,V1,2027-07-01,2027-07-05",
+      "12,V2,2027-07-01,2027-07-02",
+      "30,V2,2027-07-03,2027-07-05",
+      "30,V1,2027-07-05,2027-07-07",
+    ])
 
     expect printed("berths bookings --previous plan --today 2027-07-02 --free 2027-07-02") == """
       Not placed
@@ -1290,7 +1052,7 @@ test "just the rows with nights left and no booking are listed, as they're writt
     }
 
     rng.shuffle(edit rows)
-    var plan = "booking,berth,from,to\n", listed = ""
+    var plan = copy plan_header, listed = ""
     for (name, berth, from, to, is_booked) in rows {
       plan.add("{name},{berth},2027-07-0{from},2027-07-0{to}\n")
       if to > 4 and not is_booked {
