@@ -90,6 +90,33 @@ test "says in which dimensions a boat is too big" with scenarios {
   })
 }
 
+test "a boat may be just as big as its berth, or too big in every dimension" with scenarios {
+  with_tool(() => {
+    write_berths(["Long,20,3,2,", "Wide,10,6,2,"])
+    write_bookings([
+      "1,Tern,2027-07-01,2027-07-02,20,3,2",
+      "2,Skua,2027-07-01,2027-07-02,15,4,2",
+      "3,Petrel,2027-07-01,2027-07-03,20.001,6.25,2.5",
+    ])
+
+    expect printed("berths bookings") == """
+      Night of Thu 2027-07-01
+        Long  Tern (1)  arrives, last night
+
+      Not placed
+        Skua (2), arriving 2027-07-01 and departing 2027-07-02
+          No one berth is long, wide and deep enough for it.
+        Petrel (3), arriving 2027-07-01 and departing 2027-07-03
+          It's too long for every berth: its length is 20.001, and the highest limit is 20.
+          It's too wide for every berth: its beam is 6.25, and the highest limit is 6.
+          It's too deep for every berth: its draft is 2.5, and the highest limit is 2.
+
+      Placed 1 of 3 bookings, with 0 moves.
+
+      """
+  })
+}
+
 test "no bookings, or no berths" with scenarios {
   with_tool(() => {
     write_berths(["V1,10,3,2,"])
@@ -111,6 +138,9 @@ test "a boat's name can't send codes to the terminal" with scenarios {
   })
 }
 
+const warning = "the search was cut short, so a plan with fewer moves may exist. The fewest "
+  + "possible is from 0 to 1. A higher --effort searches for longer.\n"
+
 test "warns in the plan and on standard error if the search is cut short" with scenarios {
   with_tool(() => {
     write_berths(["Long,20,3,2,", "Wide,10,6,2,"])
@@ -123,12 +153,39 @@ test "warns in the plan and on standard error if the search is cut short" with s
       .ends_with("with 1 move.\nNo plan for the placed bookings has fewer moves.\n")
 
     run = run_command("berths bookings --effort 0")
-    warning =
-      "the search was cut short, so a plan with fewer moves may exist. The fewest possible is "
-        + "from 0 to 1. A higher --effort searches for longer.\n"
     expect run.exit_code == 0
     expect run.stdout.ends_with("with 1 move.\nWARNING: {warning}")
     expect run.stderr == "berth-planner: warning: {warning}"
+  })
+}
+
+test "a search that's cut short still prints a whole plan" with scenarios {
+  with_tool(() => {
+    write_berths(["Long,20,3,2,", "Wide,10,6,2,"])
+    write_bookings([
+      "1,Tern,2027-07-01,2027-07-03,9,3,1.5",
+      "2,Skua,2027-07-01,2027-07-02,20,3,2",
+      "3,Petrel,2027-07-02,2027-07-03,10,6,2",
+    ])
+
+    run = run_command("berths bookings --effort 0")
+    expect run.exit_code == 0 and run.stderr.contains("warning")
+    plan = """
+      Night of Thu 2027-07-01
+        Long  Skua (2)  arrives, last night
+        Wide  Tern (1)  arrives
+
+      Night of Fri 2027-07-02
+        Long  Tern (1)    MOVES from Wide, last night
+        Wide  Petrel (3)  arrives, last night
+
+      Moves
+        Fri 2027-07-02  Tern (1)  from Wide to Long
+
+      Placed 3 of 3 bookings, with 1 move.
+
+      """
+    expect run.stdout == "{plan}WARNING: {warning}"
   })
 }
 
@@ -150,6 +207,31 @@ test "a bad file or option gives exit code 2, and no plan" with scenarios {
     }
 
     expect run_command("berths").exit_code == 2
+  })
+}
+
+test "of several mistakes in the options, just one is reported, before any file is read"
+    with scenarios {
+  with_tool(() => {
+    (options, message) = each(
+      (
+        "--today 2027-07-02 --free 2027-07-01 --save berths",
+        "--previous and --today have to be given together (see --help)",
+      ),
+      (
+        "--previous x --today 2027-07-02 --free 2027-07-01 --save berths",
+        "--free can't be before --today",
+      ),
+      ("--save berths", "--save names the berths, bookings or absences file"),
+      (
+        "--save absences",
+        "absences already has something in it. Give --previous and --today to carry on from it, "
+          + "or remove the file to start afresh",
+      ),
+    )
+
+    expect run_command("berths missing {options}")
+      == CommandResult { exit_code: 2, stderr: "berth-planner: {message}\n" }
   })
 }
 

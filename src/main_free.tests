@@ -159,6 +159,30 @@ test "--free gives a holder's return as the day to leave by" with scenarios {
   })
 }
 
+test "--free goes by the absence that has that night, and lists no holder who's home"
+    with scenarios {
+  with_tool(() => {
+    write_berths([p1, "P2,8,3,1.5,Ben", "P3,8,3,1.5,Cy"])
+    write_absences([
+      "P1,2027-07-01,2027-07-04",
+      "P1,2027-07-05,2027-07-10",
+      "P2,2027-07-01,2027-07-02",
+    ])
+    write_bookings(["1,Tern,2027-07-05,2027-07-06,11,3.8,1.9"])
+
+    expect printed("berths bookings --absences absences --free 2027-07-02") == """
+      Night of Mon 2027-07-05
+        P1  Tern (1)  arrives, last night, lent by Ada
+
+      Free on the night of Fri 2027-07-02
+        P1  12 x 4 x 2  leave by 2027-07-04
+
+      Placed 1 of 1 booking, with 0 moves.
+
+      """
+  })
+}
+
 test "--free needs a real date that isn't before --today" with scenarios {
   with_tool(() => {
     write_file("plan", plan_header)

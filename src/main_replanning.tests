@@ -390,6 +390,63 @@ test "a boat that was due before today may come early, but not if its promise ha
   })
 }
 
+test "a boat that loses its promise is told every night without room, and why" with scenarios {
+  with_tool(() => {
+    write_berths([p1])
+    write_absences(["P1,2027-07-02,2027-07-04", "P1,2027-07-05,2027-07-06"])
+    write_bookings([
+      "1,Tern,2027-07-01,2027-07-07,9,3,1.5",
+      "2,Skua,2027-07-02,2027-07-04,9,3,1.5",
+      "3,Petrel,2027-06-30,2027-07-02,13,4.2,2.1",
+    ])
+    write_plan(["2,P1,2027-07-02,2027-07-04", "1,P1,2027-07-04,2027-07-06"])
+
+    expect printed("berths bookings --absences absences --previous plan --today 2027-07-01") == """
+      Night of Fri 2027-07-02
+        P1  Skua (2)  arrives, lent by Ada
+
+      Night of Sat 2027-07-03
+        P1  Skua (2)  last night, lent by Ada
+
+      Changes
+        Sun 2027-07-04  Tern (1)  was P1, now not placed
+
+      Not placed
+        Tern (1), arriving 2027-07-01 and departing 2027-07-07
+          It only fits berths whose holders aren't away on the nights of 2027-07-01, 2027-07-04, 2027-07-06.
+          Earlier bookings need every open berth that it fits on the nights of 2027-07-02 through 2027-07-03.
+        Petrel (3), arriving 2027-06-30 and departing 2027-07-02
+          It was due before today, and had no berth last night.
+
+      Placed 1 of 3 bookings, with 0 moves.
+
+      """
+  })
+}
+
+test "carries on from files that a spreadsheet has respelled and rearranged" with scenarios {
+  with_tool(() => {
+    write_berths([v1, p1])
+    write_bookings(["Ab 1,Tern,2027-07-01,2027-07-04,9,3,1.5"])
+    write_file("absences", "Returns, Berth ,LEAVES\r\n2027-07-05,p1,2027-07-01\r\n,,\r\n")
+    write_file(
+      "plan",
+      "\u{feff}To,From,Notes,Berth,Booking\r\n2027-07-04,2027-07-01,\"late, tired\", p1 ,AB  1\r\n",
+    )
+
+    expect printed("berths bookings --absences absences --previous plan --today 2027-07-02") == """
+      Night of Fri 2027-07-02
+        P1  Tern (Ab 1)  lent by Ada
+
+      Night of Sat 2027-07-03
+        P1  Tern (Ab 1)  last night, lent by Ada
+
+      Placed 1 of 1 booking, with 0 moves.
+
+      """
+  })
+}
+
 test "a note may run over several lines, and a boat that has room comes early" with scenarios {
   with_tool(() => {
     write_berths([v1])

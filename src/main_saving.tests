@@ -4,7 +4,10 @@ import server/scenarios {
   CommandResult, check_all_or_nothing, run_command, start_command, write_file,
 }
 import ./examples { plan_header }
-import ./main { example_plan, printed, with_tool }
+import ./main {
+  example_plan, p1, printed, v1, with_tool, write_absences, write_berths, write_bookings,
+  write_plan,
+}
 
 const old_plan = plan_header + "101,V2,2027-07-01,2027-07-02\n"
 const carrying_on = "--previous plan --today 2027-07-01"
@@ -27,6 +30,35 @@ test "--save also writes a row for each spell in a berth, in order of date" with
   })
 }
 
+test "a plan that's saved in an empty file is carried on from unchanged" with scenarios {
+  with_tool(() => {
+    write_berths([v1, p1])
+    write_absences(["P1,2027-07-01,2027-07-02"])
+    write_bookings([
+      "1,Tern,2027-07-01,2027-07-03,9,3,1.5",
+      "2,Skua,2027-07-01,2027-07-02,11,3.8,1.9",
+    ])
+    write_file("plan", "")
+
+    report = """
+      Night of Thu 2027-07-01
+        V1  Tern (1)  arrives
+        P1  Skua (2)  arrives, last night, lent by Ada
+
+      Night of Fri 2027-07-02
+        V1  Tern (1)  last night
+
+      Placed 2 of 2 bookings, with 0 moves.
+
+      """
+    expect printed("berths bookings --absences absences --save plan") == report
+    expect scenarios.read_file("plan")
+      == plan_header + "1,V1,2027-07-01,2027-07-03\n2,P1,2027-07-01,2027-07-02\n"
+    expect printed("berths bookings --absences absences --previous plan --today 2027-07-01")
+      == report
+  })
+}
+
 test "a plan that can't be saved gives exit code 3, and isn't printed" with scenarios {
   with_tool(() => {
     expect run_command("berths bookings --save nowhere/plan") == CommandResult {
@@ -42,6 +74,22 @@ test "the plan isn't saved over the berths, the bookings or the absences" with s
     before = scenarios.read_file_bytes(name)
     run = run_command("berths bookings --absences absences --save ./{name}")
     expect run.exit_code == 2 and run.stdout == "" and scenarios.read_file_bytes(name) == before
+  })
+}
+
+test "the plan isn't saved over the bookings when carrying on either" with scenarios {
+  with_tool(() => {
+    write_berths([v1])
+    write_bookings(["1,Tern,2027-07-01,2027-07-03,9,3,1.5"])
+    write_plan(["1,V1,2027-07-01,2027-07-03"])
+    before = scenarios.read_file("bookings")
+
+    expect run_command("berths bookings {carrying_on} --save ./bookings") == CommandResult {
+      exit_code: 2,
+      stderr: "berth-planner: --save names the berths, bookings or absences file\n",
+    }
+
+    expect scenarios.read_file("bookings") == before
   })
 }
 
