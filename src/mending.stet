@@ -27,7 +27,7 @@ fn expected_route(boat: Size, puzzle: Puzzle) -> Route? {
   (span, promise) = (puzzle.spans[boat], puzzle.promised[boat])
   first = try (promise.berths.first() else puzzle.last_berths[boat])
   var route = Route.filled(promise.first_step, first) + promise.berths
-  route.grow_to(span.end - span.start, route.last() else first)
+  route.grow_to(span.size(), route.last() else first)
   route
 }
 

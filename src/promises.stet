@@ -29,7 +29,7 @@ fn extension(from: Size, periods: [Size], fitting: BitSet, free: [BitSet]) -> Ro
 fn promised_route(boat: Size, puzzle: Puzzle, free: [BitSet]) -> Route? {
   span = puzzle.spans[boat]
   Promise { first_step, berths } = puzzle.promised[boat]
-  periods = List<Size>.filled_by(span.end - span.start, step => span.start + step)
+  periods = List<Size>.filled_by(span.size(), step => span.start + step)
   for step, berth in berths {
     if not free[periods[first_step + step]].has(berth) { return none }
   }

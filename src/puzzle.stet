@@ -120,7 +120,7 @@ pub fn split(marina: Marina, timeline: Timeline, accepted: [Grant]) -> List<Puzz
 pub fn Puzzle.period_count(self) -> Size { @open.size }
 
 // The number of periods in all the boats' stays together.
-pub fn Puzzle.size(self) -> Int { @spans.sum(span => span.end - span.start) }
+pub fn Puzzle.size(self) -> Int { @spans.sum(span => span.size()) }
 
 // The boats that are staying in each period.
 pub fn Puzzle.boats_by_period(self) -> List<List<Size>> {

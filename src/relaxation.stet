@@ -46,7 +46,7 @@ pub fn Relaxation.new(puzzle: Puzzle, pools: Pools) -> Relaxation {
     prices: pools.room.map(room => if room > 0 { Price(0) } else { Price(barred) }),
     shortage: List.filled(pools.room.size, 0.0),
     boats: List.filled(pools.room.size, 0),
-    routes: puzzle.spans.map(span => List<Size>.filled(span.end - span.start, 0)),
+    routes: puzzle.spans.map(span => List<Size>.filled(span.size(), 0)),
     costs: List<Cost>.filled(pools.count(), 0),
     extras: List<Extra>.filled(pools.room.size + pools.count(), 0),
   }
@@ -114,7 +114,7 @@ fn Relaxation.reroute(edit self, boat: Size, span: Span, pools: Pools) -> Int? {
   if pools.starts[boat] is some(start) and start < width { @extras[start] = 0 }
 
   var bill = 0
-  for step in 0..span.end - span.start {
+  for step in 0..span.size() {
     row = step * width
     cell = pools.cell(span.start + step, 0)
     add_prices(
@@ -133,7 +133,7 @@ fn Relaxation.reroute(edit self, boat: Size, span: Span, pools: Pools) -> Int? {
   }
 
   var later: Size? = none
-  for step in reverse 0..span.end - span.start {
+  for step in reverse 0..span.size() {
     extras = @extras[(step + 1) * width..(step + 2) * width]
     pool = match later {
       some(same) if extras[same] < move_price => same

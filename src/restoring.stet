@@ -102,7 +102,7 @@ fn Swap.has_berths_of(self, other: Swap) -> Bool {
 
 // Makes the swap, and if it adds moves, looks for more swaps nearby that take them away again.
 // Leaves all that it made in `made`, and returns the moves that they add.
-fn Board.swap_and_mend(
+fn Board.swap_with_detour(
   edit self,
   first: Swap,
   puzzle: Puzzle,
@@ -157,7 +157,7 @@ pub fn restore(
       if first.trade.cost > 0 and not rng.chance(detour_chance) { continue }
 
       changed_before = tally.changed
-      cost = board.swap_and_mend(first, puzzle, edit tally, edit made, edit done, edit rng)
+      cost = board.swap_with_detour(first, puzzle, edit tally, edit made, edit done, edit rng)
       added = tally.changed - changed_before
       if cost < 0 or (cost == 0 and (added <= 0 or rng.chance(chance_per_change.powi(added)))) {
         move_count += cost

@@ -24,7 +24,7 @@ pub fn expect_safe(puzzle: Puzzle, routes: [Route]) {
   var taken = Set<(Size, Size)>()
   for boat, route in routes {
     span = puzzle.spans[boat]
-    expect route.size == span.end - span.start
+    expect route.size == span.size()
     for step, berth in route {
       expect puzzle.fitting[boat].has(berth) and puzzle.open[span.start + step].has(berth)
       expect taken.add((berth, span.start + step))
