@@ -1,7 +1,7 @@
 // Mends the previous plan where it has to change, and leaves the rest alone. A boat that can't lie
 // where it expects to is given one berth for its whole stay, and so is each boat in its way, and so
 // on. In a full marina, annealing shuffles most of the boats before it finds such a chain.
-import ./puzzle { Promise, Puzzle, Route }
+import ./puzzle { Puzzle, Route }
 
 // A chain costs this much for each boat that it takes out of a promised berth, and 1 for any other.
 // Those others are few, and are often in the way only because an earlier chain guessed wrong.
@@ -148,5 +148,8 @@ pub fn mend(puzzle: Puzzle, work: Int) -> List<Route> {
     }
   }
 
-  puzzle.routes_near(mender.routes.map(berths => Promise { berths }))
+  puzzle.routes_near(
+    wanted: (boat, step) => mender.routes[boat].get(step),
+    fallback: (_, _) => none,
+  )
 }

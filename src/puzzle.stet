@@ -26,6 +26,11 @@ pub data Promise { first_step: Size = 0, berths: Route = [] }
 
 pub fn Promise.berth_at(self, step: Int) -> Size? { @berths.get(step - @first_step) }
 
+// The berth that the boat is going to have, if its promise hasn't begun by this step.
+fn Promise.berth_if_early(self, step: Int) -> Size? {
+  if step < @first_step { @berths.first() } else { none }
+}
+
 // `starts` has where each boat lay before its route begins, if anywhere.
 pub fn count_moves_from(starts: [Size?], routes: [Route]) -> Int {
   var moves = 0
@@ -132,30 +137,30 @@ pub fn Puzzle.boats_by_period(self) -> List<List<Size>> {
   boats
 }
 
-// An answer with no looking ahead: a boat goes to the berth that's wanted for it, or else stays put
-// until its berth's holder returns or another boat needs the berth.
-pub fn Puzzle.routes_near(self, wanted: [Promise]) -> List<Route> {
+// An answer with no looking ahead. A boat goes to the berth that's `wanted` for it, or else stays
+// put, or else tries its `fallback`, and only then has others make room. Both functions are given
+// the boat and the step of its stay.
+pub fn Puzzle.routes_near(
+  self,
+  wanted: fn(Size, Size) -> Size?,
+  fallback: fn(Size, Size) -> Size?,
+) -> List<Route> {
   var routes = List.filled(@spans.size, Route())
   for period, boats in @boats_by_period() {
-    var seating = Seating(@berth_count, @open[period]), waiting = List<Size>()
-    var unpromised = List<Size>()
+    var seating = Seating(@berth_count, @open[period])
+    var unseated = List<Size>(), waiting = List<Size>()
     for boat in boats {
-      if not seating.offer(boat, wanted[boat].berth_at(routes[boat].size), @fitting) {
-        unpromised.push(boat)
-      }
+      if not seating.offer(boat, wanted(boat, routes[boat].size), @fitting) { unseated.push(boat) }
     }
 
-    for boat in unpromised {
+    for boat in unseated {
       if not seating.offer(boat, routes[boat].last() else @last_berths[boat], @fitting) {
         waiting.push(boat)
       }
     }
 
     for boat in waiting {
-      // A boat that's early tries the berth that it's going to have.
-      is_early = routes[boat].size < wanted[boat].first_step
-      if is_early and seating.offer(boat, wanted[boat].berths.first(), @fitting) { continue }
-
+      if seating.offer(boat, fallback(boat, routes[boat].size), @fitting) { continue }
       seating.apply(seating.make_room(boat, @fitting) else panic("an accepted booking has room"))
     }
 
@@ -168,4 +173,9 @@ pub fn Puzzle.routes_near(self, wanted: [Promise]) -> List<Route> {
 }
 
 // If the previous plan is still safe and covers the same nights, this is it.
-pub fn Puzzle.first_routes(self) -> List<Route> { @routes_near(@promised) }
+pub fn Puzzle.first_routes(self) -> List<Route> {
+  @routes_near(
+    wanted: (boat, step) => @promised[boat].berth_at(step),
+    fallback: (boat, step) => @promised[boat].berth_if_early(step),
+  )
+}
