@@ -44,6 +44,8 @@ pub fn count_moves_from(starts: [Size?], routes: [Route]) -> Int {
 
 pub fn Puzzle.count_moves(self, routes: [Route]) -> Int { count_moves_from(@last_berths, routes) }
 
+pub fn Puzzle.has_promises(self) -> Bool { @promised.any(promise => not promise.berths.is_empty()) }
+
 pub fn Puzzle.is_changed(self, boat: Size, route: Route) -> Bool {
   Promise { first_step, berths } = @promised[boat]
   route[first_step..first_step + berths.size] != berths[..]
