@@ -22,10 +22,11 @@ spec fn fits_none(boat: Int, spare: [Size], draft: Draft) -> Bool {
 
 // The boat has a berth on all of the nights, and has this one on the first.
 spec fn is_occupant(boat: Int, berth: Int, nights: Nights, draft: Draft) -> Bool {
-  draft.marina.bookings.get(boat) is some(booking)
+  draft.marina.bookings.get(boat) is not none
     and draft.outcomes.get(boat) is some(outcome)
-    and outcome.arrival_day(booking) <= nights.start
-    and nights.end <= outcome.leaving_day(booking)
+    and outcome.nights() is some(granted)
+    and granted.start <= nights.start
+    and nights.end <= granted.end
     and berth_during(outcome.stays(), nights.start) == berth
 }
 
@@ -140,8 +141,8 @@ fn Crowd.shuts_out(edit self, index: Size, draft: Draft) -> Bool {
       outcome = draft.outcomes[occupant]
       latest = max(Int(booking.step_on(@nights.start)), Int(booking.step_on(@nights.end - 1)))
       if (latest, occupant) >= (Int(@step), index) { return false }
-      if @nights.start < outcome.arrival_day(booking) { return false }
-      if outcome.leaving_day(booking) < @nights.end { return false }
+      granted = outcome.nights() else return false
+      if not granted.includes(@nights) { return false }
       if berth_during(outcome.stays(), @nights.start) != berth { return false }
       waiting.push(occupant)
     }

@@ -76,7 +76,8 @@ pub data Booking {
   promised: Nights? = none,   // any nights before or after these are an extension
 }
 
-pub fn Booking.arrival(self) -> Night { @due_since else @nights.start }
+// The day in the bookings file, which may be before today, or before the plan has room.
+pub fn Booking.requested_arrival(self) -> Night { @due_since else @nights.start }
 
 // A stay is granted outwards from this night, so a boat that can't have it has none.
 pub fn Booking.anchor(self) -> Night { @promised?.start else @nights.start }

@@ -26,35 +26,47 @@ pub fn Outcome.stays(self) -> [Stay] {
   }
 }
 
-// Why it doesn't have the night before its day of arrival, if it asked for that.
-pub fn Outcome.refusal_before(self) -> read Refusal? {
-  :cut_short(_, some(refusal), _) = self else return none
-  refusal
+// The nights from when the boat arrives until it leaves. There are none for a refusal, or for stays
+// that run backwards, as they may until they've been checked.
+pub fn Outcome.nights(self) -> Nights? {
+  (some(first), some(last)) = (@stays().first(), @stays().last()) else return none
+  if last.nights.end <= first.nights.start { return none }
+  Nights { start: first.nights.start, end: last.nights.end }
 }
 
-// Why it doesn't have the night of its leaving day, if it asked for that.
-pub fn Outcome.refusal_after(self) -> read Refusal? {
-  match self {
-    :placed(_) | :cut_short(_, _, none) => none
-    :cut_short(_, _, some(refusal)) | :refused(refusal) => refusal
+pub type End = arrival | departure
+
+// One end of a stay that's cut short: the day on which the boat has to arrive or leave, and why.
+pub data Cut { end: End, day: Night, refusal: Refusal }
+
+// The night beside the stay that the refusal is for.
+pub fn Cut.lost_night(self) -> Int {
+  match @end {
+    :arrival => @day - 1
+    :departure => @day
   }
 }
 
-// The booking has a berth from this day up to its leaving day. For a refusal, both are its anchor.
-pub fn Outcome.arrival_day(self, booking: Booking) -> Night {
-  if @stays().first() is some(first) { first.nights.start } else { booking.anchor() }
-}
+// A late arrival comes before an early departure.
+pub fn Outcome.cuts(self) -> List<Cut> {
+  :cut_short(_, before, after) = self else return []
+  granted = @nights() else panic("a stay that's cut short has a night")
+  var cuts = List<Cut>()
+  if before is some(refusal) {
+    cuts.push(Cut { end: :arrival, day: granted.start, refusal })
+  }
 
-pub fn Outcome.leaving_day(self, booking: Booking) -> Night {
-  if @stays().last() is some(last) { last.nights.end } else { booking.anchor() }
+  if after is some(refusal) {
+    cuts.push(Cut { end: :departure, day: granted.end, refusal })
+  }
+
+  cuts
 }
 
 pub type Plan { pub readonly marina: Marina, pub readonly outcomes: List<Outcome> }
   // Every booking is answered, each boat has a safe berth on each night, and none shares one.
   claim is_workable(@outcomes, @marina)
-  claim every index, outcome in @outcomes {
-    is_itinerary(outcome.stays(), outcome.arrival_day(@marina.bookings[index]))
-  }
+  claim every outcome in @outcomes { is_itinerary(outcome.stays()) }
   // A new booking gets all its nights or none, and none if it was due before today.
   claim every index, outcome in @outcomes {
     if reasons.is_new(@marina.bookings[index]) {
@@ -79,33 +91,35 @@ spec fn is_workable(outcomes: [Outcome], marina: Marina) -> Bool {
     }
 }
 
+// By this night the boat has arrived, and hasn't yet left.
+pub spec fn is_present(outcome: Outcome, night: Int) -> Bool {
+  outcome.nights() is some(granted) and granted.start <= night < granted.end
+}
+
 // The boat has exactly one berth on each night from when it arrives until it leaves, and none on
 // any other. It only arrives late or leaves early if the outcome gives a reason, and it can't
 // arrive late if it's in port, or later than it was promised.
 spec fn houses(outcome: Outcome, booking: Booking) -> Bool {
-  (arrives, leaves) = (outcome.arrival_day(booking), outcome.leaving_day(booking))
+  asked = booking.nights
   is_as_said = match outcome {
-    :placed(_) => arrives == booking.nights.start and leaves == booking.nights.end
-    :cut_short(_, before, after) => booking.nights.start
-        <= arrives
-        <= booking.anchor()
-        < leaves
-        <= booking.nights.end
-      and (before is none) == (arrives == booking.nights.start)
-      and (after is none) == (leaves == booking.nights.end)
+    :placed(_) => outcome.nights() == asked
+    :cut_short(_, before, after) => outcome.nights() is some(granted)
+      and asked.start <= granted.start <= booking.anchor() < granted.end <= asked.end
+      and (before is none) == (granted.start == asked.start)
+      and (after is none) == (granted.end == asked.end)
       and if before is none { after is not none } else { booking.last_berth is none }
-    :refused(_) => arrives == leaves
+    :refused(_) => outcome.nights() is none
   }
 
   is_as_said and every night: Int {
     outcome.stays().count(stay => stay.nights.start <= night < stay.nights.end)
-      == if arrives <= night < leaves { 1 } else { 0 }
+      == if is_present(outcome, night) { 1 } else { 0 }
   }
 }
 
-// The stays follow on from the first night, each in another berth than the one before.
-spec fn is_itinerary(stays: [Stay], first_night: Int) -> Bool {
-  (stays.size == 0 or stays[0].nights.start == first_night) and every i in 1..stays.size {
+// Each stay follows on from the one before, in another berth.
+spec fn is_itinerary(stays: [Stay]) -> Bool {
+  every i in 1..stays.size {
     stays[i].nights.start == stays[i - 1].nights.end and stays[i].berth != stays[i - 1].berth
   }
 }
@@ -139,11 +153,10 @@ spec fn never_share(one: Outcome, other: Outcome) -> Bool {
 // Whether the stays follow on from one another, over the nights that the outcome says, with a real
 // move between each and the next.
 fn is_unbroken(outcome: Outcome, booking: Booking) -> Bool {
-  claim result
-    == (is_itinerary(outcome.stays(), outcome.arrival_day(booking)) and houses(outcome, booking))
+  claim result == (is_itinerary(outcome.stays()) and houses(outcome, booking))
 
   stays = outcome.stays()
-  arrives = outcome.arrival_day(booking)
+  arrives = outcome.nights()?.start else return outcome is :refused(_)
   var reached = arrives
   for index, stay in stays {
     invariant reached == if index > 0 { stays[index - 1].nights.end } else { arrives }
@@ -250,9 +263,9 @@ spec fn moves_tonight(stays: [Stay], booking: Booking) -> Bool {
 
 spec fn nights_with_a_move(outcome: Outcome, booking: Booking) -> Int {
   stays = outcome.stays()
+  granted = outcome.nights() else return 0
   Int(moves_tonight(stays, booking))
-    + range_list(outcome.arrival_day(booking), outcome.leaving_day(booking))
-      .count(night => moves_on(stays, night))
+    + range_list(granted.start, granted.end).count(night => moves_on(stays, night))
 }
 
 fn count_moves(stays: [Stay], booking: Booking) -> Int {
@@ -287,10 +300,11 @@ spec fn loses(boat: Int, night: Int, plan: Plan, rival: [Outcome]) -> Bool {
     and not has_berth(other, night)
 }
 
-// The night is the next that the booking would get, at one end of its stay or the other.
+// The night is the next that the booking would get: at one end of its stay or the other, or its
+// anchor if it was refused.
 spec fn is_next_to(night: Int, outcome: Outcome, booking: Booking) -> Bool {
-  night == outcome.leaving_day(booking)
-    or (outcome is not :refused(_) and night == outcome.arrival_day(booking) - 1)
+  granted = outcome.nights() else return night == booking.anchor()
+  night == granted.start - 1 or night == granted.end
 }
 
 // Nobody is turned away who could have been taken. However a rival plan moves the boats around, and
@@ -345,9 +359,9 @@ pub proof fn promises_only_yield_to_promises(
   }
 
   booking = plan.marina.bookings[index]
-  leaves = plan.outcomes[index].leaving_day(booking)
+  first_lost = plan.outcomes[index].nights()?.end else booking.anchor()
   berthed_until_leaving(plan.outcomes[index], booking, night)
   berthed_until_leaving(rival[index], booking, night)
-  berthed_until_leaving(rival[index], booking, leaves)
-  no_stay_ends_needlessly(plan, rival, index, leaves)
+  berthed_until_leaving(rival[index], booking, first_lost)
+  no_stay_ends_needlessly(plan, rival, index, first_lost)
 }

@@ -3,7 +3,7 @@
 part crowd, proofs/reasons
 
 import ./marina { Berth, Booking, Marina, Nights, Step, berth_during }
-import ./plan { Outcome, Refusal }
+import ./plan { Outcome, Refusal, is_present }
 import ./timeline { Timeline }
 
 // A plan whose refusals are yet to be checked. It has one outcome for each booking, and its stays
@@ -58,11 +58,11 @@ pub spec fn comes_before(boat: Int, index: Int, night: Int, marina: Marina) -> B
 
 // The boat is either the booking at `index`, or an earlier one that was given a berth that night.
 pub spec fn wants_berth(boat: Int, index: Int, night: Int, draft: Draft) -> Bool {
-  booking = draft.marina.bookings.get(boat) else return false
+  if draft.marina.bookings.get(boat) is none { return false }
   boat == index
     or (comes_before(boat, index, night, draft.marina)
       and draft.outcomes.get(boat) is some(outcome)
-      and outcome.arrival_day(booking) <= night < outcome.leaving_day(booking))
+      and is_present(outcome, night))
 }
 
 // For one night, `berth_of` gives a berth each to the booking at `index` and all placed before it.
@@ -110,17 +110,20 @@ pub spec fn is_true(refusal: Refusal, night: Int, index: Int, draft: Draft) -> B
   }
 }
 
+spec fn is_true_if_given(given: Refusal?, night: Int, index: Int, draft: Draft) -> Bool {
+  refusal = given else return true
+  is_true(refusal, night, index, draft)
+}
+
 pub spec fn is_explained(index: Int, draft: Draft) -> Bool {
   booking = draft.marina.bookings.get(index) else return false
   outcome = draft.outcomes.get(index) else return false
-  is_arrival_explained = match outcome.refusal_before() {
-    some(refusal) => is_true(refusal, outcome.arrival_day(booking) - 1, index, draft)
-    none => true
-  }
-
-  is_arrival_explained and match outcome.refusal_after() {
-    some(refusal) => is_true(refusal, outcome.leaving_day(booking), index, draft)
-    none => true
+  match outcome {
+    :placed(_) => true
+    :cut_short(_, before, after) => outcome.nights() is some(granted)
+      and is_true_if_given(before, granted.start - 1, index, draft)
+      and is_true_if_given(after, granted.end, index, draft)
+    :refused(refusal) => is_true(refusal, booking.anchor(), index, draft)
   }
 }
 
@@ -169,7 +172,12 @@ fn check_full(nights: Nights, index: Size, draft: Draft, edit crowds: [Crowd]) -
       crowds.partition_point(crowd => (Int(crowd.step), crowd.nights.end) <= (Int(step), reached))
     period_nights = crowds[period].nights
     if crowds[period].step != step or not period_nights.has(reached) { return false }
+
+    // The crowd is for the booking's step on the night `reached`. If its promised nights began
+    // later in the period, it would outrank some of the crowd from then on. That doesn't happen
+    // with a real previous plan, whose stays begin periods, but the check doesn't rely on that.
     if reached < booking.anchor() < period_nights.end { return false }
+
     if not fits_open_berth(period_nights, booking, draft.marina.berths) { return false }
     if not crowds[period].shuts_out(index, draft) { return false }
 
@@ -215,23 +223,31 @@ fn check_refusal(
   true
 }
 
+fn check_outcome(index: Size, draft: Draft, edit crowds: [Crowd]) -> Bool {
+  proved require are_packed(crowds, index, draft)
+  claim if result { is_explained(index, draft) }
+  claim if result { are_packed(crowds, index, draft) }
+
+  (booking, outcome) = (draft.marina.bookings[index], draft.outcomes[index])
+  if outcome is :refused(refusal) {
+    return check_refusal(refusal, booking.anchor(), index, draft, edit crowds)
+  }
+
+  for cut in outcome.cuts() {
+    if not check_refusal(cut.refusal, cut.lost_night(), index, draft, edit crowds) { return false }
+  }
+
+  true
+}
+
 pub fn are_true(draft: Draft) -> Bool {
   claim if result {
     every index in 0..draft.outcomes.size { is_explained(index, draft) }
   }
 
   var crowds = crowds_of(draft)
-  for index, outcome in draft.outcomes {
-    booking = draft.marina.bookings[index]
-    if outcome.refusal_before() is some(refusal) {
-      night = outcome.arrival_day(booking) - 1
-      if not check_refusal(refusal, night, index, draft, edit crowds) { return false }
-    }
-
-    if outcome.refusal_after() is some(refusal) {
-      night = outcome.leaving_day(booking)
-      if not check_refusal(refusal, night, index, draft, edit crowds) { return false }
-    }
+  for index in 0..draft.outcomes.size {
+    if not check_outcome(index, draft, edit crowds) { return false }
   }
 
   true

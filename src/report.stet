@@ -49,14 +49,14 @@ fn entries_by_date(plan: Plan) -> List<Entry> {
 fn night_row(plan: Plan, entry: Entry, night: Night) -> List<Text> {
   berth = plan.marina.berths[entry.stay.berth]
   booking = plan.marina.bookings[entry.booking]
-  outcome = plan.outcomes[entry.booking]
+  granted = plan.outcomes[entry.booking].nights() else panic("the booking has this stay")
   var notes = List<Text>()
-  if night == outcome.arrival_day(booking) and booking.last_berth is none { notes.push("arrives") }
+  if night == granted.start and booking.last_berth is none { notes.push("arrives") }
   if night == entry.stay.nights.start and entry.moved_from is some(previous) {
     notes.push("MOVES from {plan.marina.berth_name(previous)}")
   }
 
-  if night + 1 == outcome.leaving_day(booking) { notes.push("last night") }
+  if night + 1 == granted.end { notes.push("last night") }
   if berth.holder is some(holder) { notes.push("lent by {holder.name}") }
 
   var row: List<Text> = [berth.name, booking_title(booking)]
@@ -200,22 +200,20 @@ fn write_refusals<E>(plan: Plan, add: fn([u8]) fails E) {
 
     booking = plan.marina.bookings[index]
     title = printf.replace_control_chars(booking_title(booking))
-    (arrives, departs) = (date(booking.arrival()), date(booking.nights.end))
+    (arrives, departs) = (date(booking.requested_arrival()), date(booking.nights.end))
     if outcome is :refused(refusal) {
       not_placed.add("  {title}, arriving {arrives} and departing {departs}\n")
       not_placed.add(reason_lines(booking, refusal, plan.marina.berths))
     }
 
-    if outcome is :cut_short(_, some(refusal), _) {
-      day = date(outcome.arrival_day(booking))
-      cut_short.add("  {title} has to arrive on {day}, not {arrives}\n")
-      cut_short.add(reason_lines(booking, refusal, plan.marina.berths))
-    }
+    for cut in outcome.cuts() {
+      change = match cut.end {
+        :arrival => "arrive on {date(cut.day)}, not {arrives}"
+        :departure => "leave on {date(cut.day)}, not {departs}"
+      }
 
-    if outcome is :cut_short(_, _, some(refusal)) {
-      day = date(outcome.leaving_day(booking))
-      cut_short.add("  {title} has to leave on {day}, not {departs}\n")
-      cut_short.add(reason_lines(booking, refusal, plan.marina.berths))
+      cut_short.add("  {title} has to {change}\n")
+      cut_short.add(reason_lines(booking, cut.refusal, plan.marina.berths))
     }
   }
 

@@ -2,9 +2,10 @@
 part of plan
 
 // Up to the end of the stay at `index`, there's one move for each stay before it.
-proof fn moves_so_far(stays: [Stay], first_night: Int, index: Int) {
-  require is_itinerary(stays, first_night), 0 <= index < stays.size
-  claim range_list(first_night, stays[index].nights.end).count(night => moves_on(stays, night))
+proof fn moves_so_far(stays: [Stay], index: Int) {
+  require is_itinerary(stays), 0 <= index < stays.size
+  claim range_list(stays[0].nights.start, stays[index].nights.end)
+      .count(night => moves_on(stays, night))
     == index
 
   prove every later in 0..stays.size {
@@ -15,21 +16,15 @@ proof fn moves_so_far(stays: [Stay], first_night: Int, index: Int) {
   prove every night in start + 1..end { not moves_on(stays, night) }
   prove moves_on(stays, start) == (index > 0)
   prove range_list(start + 1, end).count(night => moves_on(stays, night)) == 0
-  if index > 0 { moves_so_far(stays, first_night, index - 1) }
+  if index > 0 { moves_so_far(stays, index - 1) }
 }
 
 proof fn moves_between_stays(outcome: Outcome, booking: Booking) {
-  require is_itinerary(outcome.stays(), outcome.arrival_day(booking))
-  require if booking.last_berth is not none and outcome.stays().size > 0 {
-    outcome.arrival_day(booking) == booking.nights.start
-  }
-
+  require is_itinerary(outcome.stays()), houses(outcome, booking)
   claim nights_with_a_move(outcome, booking) == count_moves(outcome.stays(), booking)
 
   stays = outcome.stays()
-  if stays.size > 0 {
-    moves_so_far(stays, outcome.arrival_day(booking), stays.size - 1)
-  }
+  if stays.size > 0 { moves_so_far(stays, stays.size - 1) }
 }
 
 // The berth that a booking has on a night, or 0 if it has none.
@@ -41,11 +36,10 @@ spec fn berth_at(outcome: Outcome, night: Int) -> Size {
 
 proof fn berthed_until_leaving(outcome: Outcome, booking: Booking, night: Int) {
   require houses(outcome, booking)
-  claim has_berth(outcome, night)
-    == (outcome.arrival_day(booking) <= night < outcome.leaving_day(booking))
+  claim has_berth(outcome, night) == is_present(outcome, night)
 
   prove outcome.stays().count(stay => stay.nights.start <= night < stay.nights.end)
-    == if outcome.arrival_day(booking) <= night < outcome.leaving_day(booking) { 1 } else { 0 }
+    == if is_present(outcome, night) { 1 } else { 0 }
 }
 
 proof fn lies_somewhere(outcomes: [Outcome], marina: Marina, boat: Int, night: Int) {
