@@ -3,6 +3,7 @@ import cli
 import io
 import system
 import time
+import ./csv_rows { Mistake }
 import ./input
 import ./marina { Marina }
 import ./planner { Answer }
@@ -62,7 +63,7 @@ fn Options.check(self) {
   target.check()
 }
 
-fn read_file<T: Owned>(file: cli.File, parse: fn(Str) -> T fails input.Mistake) -> T {
+fn read_file<T: Owned>(file: cli.File, parse: fn(Str) -> T fails Mistake) -> T {
   text = io.read_text(file.path()) catch e { fail BadInput { message: "{e.unquoted()}" } }
   parse(text) catch mistake { fail BadInput { message: "{file}: {mistake.message}" } }
 }
