@@ -1,7 +1,8 @@
 // The reader is tested through the marina's files.
 import random
 import ./examples { absences_header, berths_header, bookings_header, plan_header }
-import ./input { berths_mistake, read_absences, read_berths, read_bookings, spells_in, two_berths }
+import ./input { berths_mistake, read_absences, read_berths, read_bookings, two_berths }
+import ./plan_file { read_spells }
 
 test "two spare columns may have the same heading" {
   spare = each("Phone,Phone", "Notes,notes", " , ")
@@ -114,7 +115,7 @@ fn FileKind.count_rows(self, text: Str) -> Int {
       berths[1].holder?.absences.size else 0
     }
     :bookings => read_bookings(text).size
-    :plan => spells_in(text).size
+    :plan => read_spells(text).size
   }
 }
 

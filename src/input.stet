@@ -1,10 +1,9 @@
-// Reads the harbormaster's CSV files.
+// Reads the harbormaster's files of berths, absences and bookings.
 import csv
 import time
 import ./csv_rows { mistake_on, read_rows }
-import ./marina { Berth, Booking, Dimensions, Holder, Marina, Measure, Nights }
+import ./marina { Berth, Booking, Dimensions, Holder, Measure, Nights }
 import ./names { Name, key_of, looks_blank }
-import ./spells { PreviousRow, Spell }
 
 data BerthRow { berth: Name, length: Measure, beam: Measure, draft: Measure, holder: Text? }
 BerthRow is csv.Csv
@@ -25,15 +24,6 @@ data BookingRow {
 } where arrives < departs, "the departure has to be after the day of arrival"
 
 BookingRow is csv.Csv
-
-data SpellRow { booking: Name, berth: Name, from: time.Date, to: time.Date }
-  where from < to, "the day of leaving has to be after the first night"
-
-SpellRow is csv.Csv
-
-fn nights_between(first_day: time.Date, last_day: time.Date) -> Nights {
-  Nights { start: first_day.day_number(), end: last_day.day_number() }
-}
 
 fn holder_named(cell: Text?) -> Holder? {
   name = try cell
@@ -67,7 +57,7 @@ pub fn read_absences(text: Str, edit berths: [Berth]) {
       else fail mistake_on(line, "there's no berth called {row.berth}")
     edit holder =
       berths[position].holder else fail mistake_on(line, "berth {row.berth} has no holder")
-    if not holder.declare(nights_between(row.leaves, row.returns)) {
+    if not holder.declare(Nights.between(row.leaves, row.returns)) {
       fail mistake_on(
         line,
         "two absences from berth {row.berth} overlap or touch "
@@ -87,41 +77,10 @@ pub fn read_bookings(text: Str) -> List<Booking> {
     bookings.push(Booking {
       reference: row.booking,
       boat: row.boat,
-      nights: nights_between(row.arrives, row.departs),
+      nights: Nights.between(row.arrives, row.departs),
       dimensions: Dimensions { length: row.length, beam: row.beam, draft: row.draft },
     })
   }
 
   bookings
-}
-
-// Gives all the ways to write a name one spelling, which is the first that was seen.
-fn respell(name: Text, edit spellings: Map<Text, Text>) -> Text {
-  spellings.get_or_insert(key_of(name), name)
-}
-
-// Reads a previous plan, which needn't keep the marina's rules. Its names are respelled as the
-// marina has them, or for those that are gone as the file first does.
-pub fn read_previous(text: Str, marina: Marina) -> List<PreviousRow> {
-  var berths = Map.of(marina.berths, berth => (key_of(berth.name), berth.name))
-  var references = Map.of(marina.bookings, each => (key_of(each.reference), each.reference))
-  var rows = List<PreviousRow>(), berthed = Map<Text, List<Nights>>()
-  for (line, row) in read_rows<SpellRow>(text) {
-    spell = Spell {
-      booking: respell(row.booking, edit references),
-      berth: respell(row.berth, edit berths),
-      nights: nights_between(row.from, row.to),
-    }
-
-    edit earlier = berthed.get_or_insert(spell.booking, [])
-    if earlier.any(nights => nights.overlaps(spell.nights)) {
-      fail mistake_on(line, "two rows for booking {row.booking} overlap")
-    }
-
-    earlier.push(spell.nights)
-    as_written = Spell { booking: row.booking, berth: row.berth, nights: spell.nights }
-    rows.push(PreviousRow { spell, as_written })
-  }
-
-  rows
 }

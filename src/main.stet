@@ -6,6 +6,7 @@ import time
 import ./csv_rows { Mistake }
 import ./input
 import ./marina { Marina }
+import ./plan_file
 import ./planner { Answer }
 import ./replanning
 import ./report { Extras }
@@ -79,9 +80,10 @@ fn read_inputs(options: Options) -> Inputs {
 
   marina = Marina { berths, bookings: read_file(options.bookings, input.read_bookings) }
   (some(file), some(today)) = (options.previous, options.today) else return Inputs { marina }
-  rows = read_file(file, text => input.read_previous(text, marina))
-  previous = rows.map(row => row.spell)
-  unbooked = replanning.unbooked_rows(rows, marina.bookings, today.day_number())
+  as_written = read_file(file, plan_file.read_spells)
+  previous = plan_file.respelled(as_written, marina)
+  unbooked_rows = replanning.unbooked_rows(previous, marina.bookings, today.day_number())
+  unbooked = unbooked_rows.map(row => as_written[row])
   Inputs { marina: replanning.from_today(marina, previous, today.day_number()), previous, unbooked }
 }
 
@@ -108,7 +110,7 @@ fn run() {
   answer = planner.solve(marina, options.effort * search.work_per_second)
   extras = Extras { unbooked, free_on: options.free?.day_number() }
   if options.target() is some(target) {
-    text = spells.csv_text(spells.to_save(answer.plan, previous))
+    text = plan_file.text_of(spells.to_save(answer.plan, previous))
     target.save(text, () => print_unbuffered(answer, extras))
   } else {
     print(answer, extras)

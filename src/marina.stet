@@ -8,6 +8,10 @@ pub type Night = time.DayNumber
 // The nights from `start` up to `end`, which is the day of leaving and isn't one of them.
 pub data Nights { start: Night, end: Night } where start < end
 
+pub fn Nights.between(first_day: time.Date, last_day: time.Date) -> Nights {
+  Nights { start: first_day.day_number(), end: last_day.day_number() }
+}
+
 pub fn Nights.has(self, night: Int) -> Bool { @start <= night < @end }
 
 pub fn Nights.count(self) -> Int { @end - @start }

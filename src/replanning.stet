@@ -1,6 +1,6 @@
 // Carries on from a previous plan: works out what's left of each booking, and what it was promised.
 import ./marina { Booking, Marina, Night, Nights, Stay, berth_during }
-import ./spells { PreviousRow, Spell }
+import ./spells { Spell }
 
 spec fn is_berthed(stays: [Stay], night: Int) -> Bool {
   any stay in stays { stay.nights.start <= night < stay.nights.end }
@@ -129,27 +129,25 @@ spec fn is_booked(reference: Text, bookings: [Booking]) -> Bool {
   any booking in bookings { booking.reference == reference }
 }
 
-// The rows that have a night from today on and no booking, as they were written. `bookings` has to
-// be the whole file, with those that are over.
-pub fn unbooked_rows(previous: [PreviousRow], bookings: [Booking], today: Night) -> List<Spell> {
+// The positions of the rows that have a night from today on and no booking. `bookings` has to be
+// the whole file, with those that are over.
+pub fn unbooked_rows(previous: [Spell], bookings: [Booking], today: Night) -> List<Size> {
   // No night is dropped unannounced because its booking is missing.
-  claim every row in previous {
-    if today < row.spell.nights.end and not is_booked(row.spell.booking, bookings) {
-      result.has(row.as_written)
-    }
+  claim every row, spell in previous {
+    if today < spell.nights.end and not is_booked(spell.booking, bookings) { result.has(row) }
   }
 
-  claim every listed in result {
-    any row in previous {
-      row.as_written == listed
-        and today < row.spell.nights.end
-        and not is_booked(row.spell.booking, bookings)
-    }
+  claim every row in result {
+    previous.get(row) is some(spell)
+      and today < spell.nights.end
+      and not is_booked(spell.booking, bookings)
   }
 
   references = Set.of(bookings.map(booking => booking.reference))
-  previous.filter_map(row => {
-    if row.spell.nights.end <= today or references.has(row.spell.booking) { return none }
-    row.as_written
-  })
+  var rows = List<Size>()
+  for row, spell in previous {
+    if today < spell.nights.end and not references.has(spell.booking) { rows.push(row) }
+  }
+
+  rows
 }

@@ -1,15 +1,9 @@
 // The plan as it's saved. It goes by names, so it still makes sense when the other files change.
-import csv
-import time
 import ./marina { Night, Nights }
 import ./plan { Plan }
 
 // One row of the file: a booking's unbroken nights in one berth.
 pub data Spell { booking: Text, berth: Text, nights: Nights }
-
-// A row of a previous plan. The names in `spell` are respelled, so that they can be compared
-// exactly.
-pub data PreviousRow { spell: Spell, as_written: Spell }
 
 spec fn lies(spells: [Spell], booking: Text, berth: Text, night: Int) -> Bool {
   any spell in spells {
@@ -89,16 +83,4 @@ pub fn to_save(plan: Plan, previous: [Spell]) -> List<Spell> {
   }
 
   joined(spells.sorted_by(spell => spell.nights.start))
-}
-
-pub fn csv_text(spells: [Spell]) -> Text {
-  var writer = csv.Writer.for_programs(',', line_ending: :lf)
-  writer.write_row(["booking", "berth", "from", "to"])
-  for spell in spells {
-    from = time.Date.from_day_number(spell.nights.start)
-    to = time.Date.from_day_number(spell.nights.end)
-    writer.write_row([spell.booking, spell.berth, "{from}", "{to}"])
-  }
-
-  writer.take_text()
 }
