@@ -195,7 +195,7 @@ The code that feeds those three is only tested. It matches rows to bookings by n
   booking is changed that could simply have its berths back. On 3,000 small marinas, as few are
   changed as by a model that tries everything. On large ones it may be more than is needed.
 - That requests in a full marina cause no needless move, and change at most five bookings each.
-  test/full_seasons.py builds seasons of up to 500 berths in which each takes one to three changes.
+  test/helpers/full_marina.py builds seasons of up to 500 berths in which each takes one to three changes.
   Dozens of requests that each take three can still leave a few moves at that size, with a warning.
 - That what's saved from today on is the plan that's printed, and that a failed run, a crash or a
   failing disk leaves no half-written plan.

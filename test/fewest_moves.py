@@ -2,8 +2,8 @@
 """Checks what the plan says about the fewest moves, at sizes that no model can search."""
 import random
 
-from printed_plan import check
-from season import Berth, Booking, Season, make_season, plan
+from helpers.printed_plan import check
+from helpers.season import Berth, Booking, Season, make_season, plan
 
 ROWS = [(9, 3.2, 1.5), (12, 4, 2), (12, 5.5, 1.5), (15, 4.5, 2.5), (18, 5, 3)]
 LARGEST = (24, 6, 3.5)

@@ -5,8 +5,8 @@ import pathlib
 import random
 from collections import defaultdict
 
-from printed_plan import check
-from season import day, make_season, night_of, plan
+from helpers.printed_plan import check
+from helpers.season import day, make_season, night_of, plan
 
 
 def saved_rows():

@@ -1,7 +1,7 @@
 #!/usr/bin/env python3
 """Plans made-up seasons with the built program, and checks the printed plans against the files."""
-from printed_plan import check
-from season import day, make_season, plan
+from helpers.printed_plan import check
+from helpers.season import day, make_season, plan
 
 # A summer at a small marina is solved outright, and the same way each time.
 season = make_season(40, 120, seed=1)

@@ -2,7 +2,7 @@
 """Whatever is asked of a full marina, it gets no needless move, and few promised berths change."""
 import random
 
-from full_seasons import check, comes_early, is_double_booked, is_new, stays_longer
+from helpers.full_marina import check, comes_early, is_double_booked, is_new, stays_longer
 
 KINDS = stays_longer, comes_early, is_new, is_double_booked
 

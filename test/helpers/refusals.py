@@ -4,7 +4,7 @@ import functools
 import itertools
 from collections import defaultdict
 
-from season import day, fits, is_open
+from helpers.season import day, fits, is_open
 
 DIMENSIONS = [("long", "length"), ("wide", "beam"), ("deep", "draft")]
 

@@ -7,8 +7,8 @@ import itertools
 import re
 from collections import defaultdict, namedtuple
 
-from refusals import is_in_port, serve
-from season import day, fits, is_open, night_of
+from helpers.refusals import is_in_port, serve
+from helpers.season import day, fits, is_open, night_of
 
 Checked = namedtuple("Checked", "placed moves moves_needed places")
 

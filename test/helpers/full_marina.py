@@ -2,8 +2,8 @@
 import csv
 import random
 
-from printed_plan import counted
-from season import Berth, Booking, Season, day, fits, plan, write_csv
+from helpers.printed_plan import counted
+from helpers.season import Berth, Booking, Season, day, fits, plan, write_csv
 
 
 def full_marina(berth_count, rng):
