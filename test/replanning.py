@@ -1,17 +1,11 @@
 #!/usr/bin/env python3
 """Plans made-up seasons again and again with the built program, and checks each step."""
-import csv
 import pathlib
 import random
 from collections import defaultdict
 
 from helpers.printed_plan import check
-from helpers.season import day, make_season, night_of, plan
-
-
-def saved_rows():
-    with open("plan.csv") as file:
-        return list(csv.DictReader(file))
+from helpers.season import day, make_season, night_of, plan, saved_rows
 
 
 def read_saved():

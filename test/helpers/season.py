@@ -1,4 +1,5 @@
 """Made-up seasons, and the built program's plans for them. Nights are numbered from 0."""
+import csv
 import datetime
 import os
 import random
@@ -65,6 +66,11 @@ def write_csv(name, header, rows):
     with open(name, "w") as file:
         file.write(header + "\n")
         file.writelines(",".join(map(str, row)) + "\n" for row in rows)
+
+
+def saved_rows():
+    with open("plan.csv") as file:
+        return list(csv.DictReader(file))
 
 
 def plan(season, effort, options=""):
