@@ -2,23 +2,23 @@
 """Plans made-up seasons again and again with the built program, and checks each step."""
 import pathlib
 import random
-from collections import defaultdict
 
 from helpers.printed_plan import check
-from helpers.season import day, make_season, night_of, plan, saved_rows
+from helpers.season import berths_by_night, day, make_season, night_of, plan, saved_rows
 
 
 def read_saved():
-    """Returns each booking's berth on each night, by name."""
-    lying, starts = defaultdict(dict), []
-    for row in saved_rows():
-        start, end = night_of(row["from"]), night_of(row["to"])
-        nights = lying[row["booking"]]
-        assert start not in nights and nights.get(start - 1) != row["berth"], row
-        nights.update(dict.fromkeys(range(start, end), row["berth"]))
-        starts.append(start)
+    """Returns the saved rows, once they're seen to be in order, and not to overlap or run on."""
+    rows, latest = saved_rows(), {}
+    for row in rows:
+        if before := latest.get(row["booking"]):
+            assert before["to"] <= row["from"], row
+            assert (before["to"], before["berth"]) != (row["from"], row["berth"]), row
+        latest[row["booking"]] = row
+
+    starts = [night_of(row["from"]) for row in rows]
     assert starts == sorted(starts)
-    return lying
+    return rows
 
 
 def plan_afresh(season, effort):
@@ -37,13 +37,13 @@ def nights_where(lying, is_wanted):
 
 def plan_again(season, today, effort, free=None):
     """Returns the printed plan, and the share of the bookings that kept their berths."""
-    previous, previous_rows = read_saved(), saved_rows()
+    previous_rows = read_saved()
     options = f"--previous plan.csv --today {day(today)} --save plan.csv"
     text = plan(season, effort, options if free is None else f"{options} --free {day(free)}")
-    saved = read_saved()
+    previous, saved = berths_by_night(previous_rows), berths_by_night(read_saved())
     assert nights_where(saved, lambda n: n < today) == nights_where(previous, lambda n: n < today)
 
-    places = check(text, season, previous, today, free, previous_rows).places
+    places = check(text, season, previous_rows, today, free).places
     assert nights_where(saved, lambda night: night >= today) == {
         (booking.reference, night): berth.name
         for booking, nights in places.items()

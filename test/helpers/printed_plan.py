@@ -8,7 +8,7 @@ import re
 from collections import defaultdict, namedtuple
 
 from helpers.refusals import is_in_port, serve
-from helpers.season import day, fits, is_open, night_of
+from helpers.season import berths_by_night, day, fits, is_open, night_of
 
 Checked = namedtuple("Checked", "placed moves moves_needed places")
 
@@ -151,11 +151,10 @@ def free_lines(season, places, free):
     return lines or ["  None"]
 
 
-def check(text, season, previous=None, today=None, free=None, previous_rows=()):
-    """`previous` has each booking's berth on each night of `previous_rows`, by name."""
-    is_fresh = previous is None
+def check(text, season, previous_rows=(), today=None, free=None):
+    """A fresh plan has no `today`, and no rows of a previous plan."""
+    previous, is_fresh = berths_by_night(previous_rows), today is None
     if is_fresh:
-        previous = defaultdict(dict)
         today = min(booking.nights.start for booking in season.bookings)
 
     places = read_places(text, season)

@@ -4,7 +4,7 @@ import datetime
 import os
 import random
 import subprocess
-from collections import namedtuple
+from collections import defaultdict, namedtuple
 
 # Sizes are a length, a beam and a draft. An absence or a stay is a range of nights.
 Berth = namedtuple("Berth", "name limits holder absences")
@@ -71,6 +71,15 @@ def write_csv(name, header, rows):
 def saved_rows():
     with open("plan.csv") as file:
         return list(csv.DictReader(file))
+
+
+def berths_by_night(rows):
+    """Returns each booking's berth on each night of a saved plan's rows, by name."""
+    lying = defaultdict(dict)
+    for row in rows:
+        nights = range(night_of(row["from"]), night_of(row["to"]))
+        lying[row["booking"]].update(dict.fromkeys(nights, row["berth"]))
+    return lying
 
 
 def plan(season, effort, options=""):
