@@ -335,7 +335,6 @@ pub proof fn no_stay_ends_needlessly(plan: Plan, rival: [Outcome], index: Size, 
   }
 
   berthed_until_leaving(rival[index], plan.marina.bookings[index], night)
-  lies_somewhere(rival, plan.marina, index, night)
   if spares_earlier(night, index, plan, rival) { rival_has_room(night, index, plan, rival) }
 }
 

@@ -12,8 +12,8 @@ proof fn moves_so_far(stays: [Stay], index: Int) {
     every earlier in 0..later { stays[earlier].nights.end <= stays[later].nights.start }
   }
 
+  // Each stay but the first begins with a move, and has none after that.
   Nights { start, end } = stays[index].nights
-  prove every night in start + 1..end { not moves_on(stays, night) }
   prove moves_on(stays, start) == (index > 0)
   prove range_list(start + 1, end).count(night => moves_on(stays, night)) == 0
   if index > 0 { moves_so_far(stays, index - 1) }
@@ -37,9 +37,6 @@ spec fn berth_at(outcome: Outcome, night: Int) -> Size {
 proof fn berthed_until_leaving(outcome: Outcome, booking: Booking, night: Int) {
   require houses(outcome, booking)
   claim has_berth(outcome, night) == is_present(outcome, night)
-
-  prove outcome.stays().count(stay => stay.nights.start <= night < stay.nights.end)
-    == if is_present(outcome, night) { 1 } else { 0 }
 }
 
 proof fn lies_somewhere(outcomes: [Outcome], marina: Marina, boat: Int, night: Int) {
