@@ -47,6 +47,8 @@ fn Options.target(self) -> Target? {
 
 // Fails if the options don't go together, or if --save names a file that has to be kept.
 fn Options.check(self) {
+  claim if succeeds { (@previous is none) == (@today is none) }
+
   if (@previous is none) != (@today is none) {
     fail cli.invalid("berth-planner", "--previous and --today have to be given together")
   }
@@ -73,6 +75,9 @@ fn read_file<T: Owned>(file: cli.File, parse: fn(Str) -> T fails Mistake) -> T {
 data Inputs { marina: Marina, previous: List<Spell> = [], unbooked: List<Spell> = [] }
 
 fn read_inputs(options: Options) -> Inputs {
+  // With --previous alone, a fresh plan could be saved over the season.
+  proved require (options.previous is none) == (options.today is none)
+
   var berths = read_file(options.berths, input.read_berths)
   if options.absences is some(file) {
     read_file(file, text => input.read_absences(text, edit berths))
